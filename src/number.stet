@@ -1,0 +1,30 @@
+// A whole number of any length, packed sixteen decimal digits to a word.
+import ./word { digits_per_word }
+
+// The lowest word comes first. The top word isn't 0 unless it's the only one.
+pub type Number { pub readonly words: List<u64> } where words.size > 0
+
+// Reads decimal digits, and drops any leading zeros. Returns none for anything else.
+pub fn Number.parse(text: [u8]) -> Number? {
+  if text.is_empty() or not text.all(byte => byte.is_digit()) { return none }
+
+  digits = text[text.find_where(byte => byte != '0') else text.size - 1..]
+  var words = List.filled(digits.size.ceil_div(digits_per_word), u64(0))
+  for index, byte in digits {
+    place = digits.size - 1 - index
+    words[place / digits_per_word] |= u64(byte - '0') << (4 * (place % digits_per_word))
+  }
+
+  Number { words }
+}
+
+pub fn Number.digit_count(self) -> Int {
+  top = @words[@words.size - 1]
+  digits_per_word * (@words.size - 1) + max(top.bit_width().ceil_div(4), 1)
+}
+
+pub fn Number.decimal(self) -> Text {
+  var text = @words[@words.size - 1].hex(1)
+  for packed in reverse @words[..@words.size - 1] { text.add(packed.hex(digits_per_word)) }
+  text
+}
