@@ -1,5 +1,6 @@
 // A whole number of any length, packed sixteen decimal digits to a word.
-import ./word { digits_per_word }
+import ./reversal
+import ./word { Place, digits_per_word }
 
 // The lowest word comes first. The top word isn't 0 unless it's the only one.
 pub type Number { pub readonly words: List<u64> } where words.size > 0
@@ -27,4 +28,26 @@ pub fn Number.decimal(self) -> Text {
   var text = @words[@words.size - 1].hex(1)
   for packed in reverse @words[..@words.size - 1] { text.add(packed.hex(digits_per_word)) }
   text
+}
+
+// Counts the unused places in the top word.
+fn Number.padding(self) -> Place { digits_per_word * @words.size - @digit_count() }
+
+pub fn Number.is_palindrome(self) -> Bool {
+  padding = @padding()
+  for index in 0..@words.size.ceil_div(2) {
+    if @words[index] != reversal.reversed_word(@words, padding, index) { return false }
+  }
+
+  true
+}
+
+// Adds the number to its reversal. The sum is built in `scratch`, which then trades places with the
+// old words, so passing the same list each time saves an allocation. What it holds doesn't matter.
+pub fn Number.reverse_and_add(edit self, edit scratch: List<u64>) {
+  scratch.truncate(@words.size)
+  scratch.grow_to(@words.size, 0)
+  carry = reversal.add_reversal(@words, @padding(), edit scratch)
+  if carry == 1 { scratch.push(1) }
+  swap(edit @words, edit scratch)
 }

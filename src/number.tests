@@ -1,3 +1,6 @@
+import random
+import ./schoolbook
+
 fn number(text: Str) -> Number { Number.parse(text) else panic("not a number") }
 
 expect number("196").words == [0x196]
@@ -13,4 +16,75 @@ test "a number of any length reads back as it was written" {
   text = "10000000000000000000000000000000023456789098765432".first_bytes(each(1..=50))
   expect number(text).decimal() == text
   expect number(text).digit_count() == text.size
+}
+
+fn expect_schoolbook_steps(start: Str, steps: Int) {
+  var packed = number(start), expected = copy start, scratch = List<u64>()
+  for _ in 0..steps {
+    packed.reverse_and_add(edit scratch)
+    expected = schoolbook.reverse_and_add(expected)
+    expect packed.decimal() == expected
+    expect packed.digit_count() == expected.size
+    expect packed.is_palindrome() == schoolbook.is_palindrome(expected)
+  }
+}
+
+// Returns digits that are drawn from `choices`, after a first one that isn't 0.
+fn random_digits(size: Int, choices: Str, seed: u64) -> Text {
+  var rng = random.new(seed)
+  var text = "{1 + rng.below(9)}"
+  while text.size < size { text.push(choices[rng.below(choices.size)]) }
+  text
+}
+
+test "196 agrees with schoolbook addition as it grows" { expect_schoolbook_steps("196", 800) }
+
+test "zero stays zero" { expect_schoolbook_steps("0", 2) }
+
+test "every length up to twenty words agrees with schoolbook addition" {
+  for size in 1..=320 {
+    expect_schoolbook_steps(random_digits(size, "0123456789", u64(size)), 2)
+    expect_schoolbook_steps("9".repeat(size), 1)
+    expect_schoolbook_steps("1" + "0".repeat(size - 1), 1)
+  }
+}
+
+// Nearly every column of 44…55 adds up to 9, so the carry from the first runs through all the
+// words.
+test "a carry runs the whole length of a number" {
+  for half in 0..160 {
+    expect_schoolbook_steps("5" + "4".repeat(half) + "5".repeat(half) + "5", 2)
+    expect_schoolbook_steps("5" + "4".repeat(half) + "9" + "5".repeat(half) + "5", 2)
+  }
+}
+
+type Length = Int where 1 <= it <= 600
+
+table Mix | digits: Str {
+  uniform | "0123456789"
+  extreme | "09"
+  middle  | "45"
+  sparse  | "000000000000000000000009"
+}
+
+test "generated numbers agree with schoolbook addition" (size: Length, mix: Mix, seed: u64) {
+  expect_schoolbook_steps(random_digits(size, mix.digits, seed), 3)
+}
+
+test "what the scratch list holds doesn't matter" (leftovers: List<u64>) {
+  var packed = number("12345678901234567"), scratch = leftovers
+  packed.reverse_and_add(edit scratch)
+  expect packed.decimal() == "88888889888888888"
+}
+
+test "one wrong digit anywhere spoils a palindrome" {
+  for size in 1..=70 {
+    digits = List.filled_by(size, at => '1' + u8(min(at, size - 1 - at) % 7))
+    expect Number.parse(digits)?.is_palindrome() == true
+    for at in 0..size {
+      var spoiled = copy digits
+      spoiled[at] = '9'
+      expect Number.parse(spoiled)?.is_palindrome() == (2 * at + 1 == size)
+    }
+  }
 }
