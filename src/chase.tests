@@ -1,0 +1,50 @@
+import ./schoolbook
+
+fn chase_to_end(start: Str, limits: Limits, word_budget: Int = 1000) -> Chase {
+  var chase = Chase.new(Number.parse(start) else panic("not a number")), scratch = List<u64>()
+  while chase.ending(limits) is none { chase.advance(limits, word_budget, edit scratch) }
+  chase
+}
+
+test "well-known palindromes turn up at their published steps" {
+  (start, steps, palindrome) = each(
+    ("89", 24, "8813200023188"),
+    ("10911", 55, "4668731596684224866951378664"),
+    (
+      "1186060307891929990",
+      261,
+      "44562665878976437622437848976653870388884783662598425855963436955852489526638748888307835667"
+        + "984873422673467987856626544",
+    ),
+  )
+  chase = chase_to_end(start, Limits {})
+  expect chase.steps == steps and chase.number.decimal() == palindrome
+}
+
+test "a palindrome at the start doesn't count" {
+  expect chase_to_end("121", Limits {}).number.decimal() == "242"
+  expect chase_to_end("0", Limits {}).steps == 1
+  expect chase_to_end("9999", Limits { steps: 50 }).steps == 50
+}
+
+test "a palindrome on the last step that's allowed is reported as one" {
+  limits = each(Limits { steps: 1 }, Limits { digits: 3 })
+  expect chase_to_end("56", limits).ending(limits) == :palindrome
+}
+
+test "a chase ends where the model does, whatever the budget" (
+  start: u32,
+  steps: u8,
+  digits: u8,
+  word_budget: u8,
+) {
+  var expected = "{start}", taken = 0
+  while taken < steps and expected.size < digits {
+    expected = schoolbook.reverse_and_add(expected)
+    taken += 1
+    if schoolbook.is_palindrome(expected) { break }
+  }
+
+  chase = chase_to_end("{start}", Limits { steps, digits }, Int(word_budget) + 1)
+  expect chase.steps == taken and chase.number.decimal() == expected
+}
