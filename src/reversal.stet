@@ -2,6 +2,9 @@
 // `padding` is always the count of unused places in the number's top word.
 import ./word { Carry, Place }
 
+// A row of this many words is one AVX-512 vector, or two of AVX2's.
+const lanes = 8
+
 // Returns one word of the reversal. Shifting the number up by its padding lines its first digit up
 // with the top of a word, and after that each whole word can be mirrored on its own.
 pub inline fn reversed_word(words: [u64], padding: Place, index: Size) -> u64 {
@@ -14,14 +17,72 @@ pub inline fn reversed_word(words: [u64], padding: Place, index: Size) -> u64 {
 
 // Fills `sum` with the number plus its reversal, and returns the carry out of the top word.
 pub fn add_reversal(words: [u64], padding: Place, edit sum: [u64]) -> Carry {
+  require words.size > 0, sum.size == words.size
+  tested claim same as add_reversal_plainly
+
+  // A row reads one word below its opposite, so the top word is never part of one.
+  rows_end = (words.size - 1) / lanes * lanes
+  carry = add_rows(words, padding, edit sum[..rows_end])
+    else return add_reversal_plainly(words, padding, edit sum)
+
+  add_words(words, padding, edit sum, rows_end, carry)
+}
+
+fn add_reversal_plainly(words: [u64], padding: Place, edit sum: [u64]) -> Carry {
+  require words.size > 0, sum.size == words.size
+
+  add_words(words, padding, edit sum, 0, 0)
+}
+
+// Adds one word at a time, from `first` to the top.
+fn add_words(words: [u64], padding: Place, edit sum: [u64], first: Size, carry_in: Carry) -> Carry {
   require sum.size == words.size
 
-  var carry: Carry = 0
-  for index in 0..words.size {
+  var carry = carry_in
+  for index in first..words.size {
     added = word.add(words[index], reversed_word(words, padding, index), carry)
     sum[index] = added.word
     carry = added.carry
   }
 
   carry
+}
+
+// Fills the low words of the sum a row at a time, and returns the carry out of them.
+//
+// So that no word has to wait for the one below it, each word's carry out is guessed as if it had
+// no carry in. That's only wrong if a carry comes in and all sixteen columns add up to 9. Every
+// guess is checked, and if one was wrong this returns none, and what's in `sum` is of no use.
+simd fn add_rows(words: [u64], padding: Place, edit sum: [u64]) -> Carry? {
+  require sum.size < words.size, sum.size % lanes == 0
+
+  var guesses_below = [u64(0); lanes], misses = [u64(0); lanes], at: Size = 0
+  while at + lanes <= sum.size {
+    var shifted = [u64(0); lanes], reversed = [u64(0); lanes], row = [u64(0); lanes]
+    var guesses = [u64(0); lanes], carries_in = [u64(0); lanes]
+    below = words.size - 1 - lanes - at
+    for k in 0..lanes {
+      shifted[k] = word.shift_up(words[below + k + 1], words[below + k], padding)
+    }
+
+    for k in 0..lanes { reversed[k] = word.mirror(shifted[lanes - 1 - k]) }
+    for k in 0..lanes { row[k] = words[at + k] }
+    for k in 0..lanes { guesses[k] = word.add(row[k], reversed[k], 0).carry }
+    for k in 0..lanes {
+      carries_in[k] = if k == 0 { guesses_below[lanes - 1] } else { guesses[k - 1] }
+    }
+
+    for k in 0..lanes {
+      added = word.add(row[k], reversed[k], carries_in[k])
+      row[k] = added.word
+      misses[k] |= added.carry ^ guesses[k]
+    }
+
+    for k in 0..lanes { sum[at + k] = row[k] }
+    guesses_below = guesses
+    at += lanes
+  }
+
+  if misses.any(miss => miss != 0) { return none }
+  guesses_below[lanes - 1]
 }

@@ -25,7 +25,7 @@ pub inline fn mirror(word: u64) -> u64 {
   claim every place in 0..16 { digit(result, place) == digit(word, 15 - place) } by bits
 
   swapped = word.swap_bytes()
-  ((swapped >> 4) & low_nibbles) | ((swapped & low_nibbles) << 4)
+  ((swapped >> 4) & low_nibbles) | ((swapped <<% 4) & ~low_nibbles)
 }
 
 // Moves `high` up by some places, and fills the gap with the top digits of the word below it.

@@ -1,0 +1,25 @@
+#!/bin/sh
+# Runs the built program, with its real vector code, at the sizes that SPEC.md speaks of. The
+# checksums come from other arithmetic: a digit-by-digit adder in C, and Python's decimal module.
+set -eu
+
+# Each run takes under a second, so this limit leaves room for a slow machine.
+marathon() { timeout 20 "$PROGRAM" "$@"; }
+
+expect_checksum() {
+  [ "$(cksum < "$1")" = "$2" ] || { echo "$1 holds the wrong number"; exit 1; }
+}
+
+marathon start 196 --digits 100000 > grown 2> log
+grep -F '196 has 100,000 digits after 241,389 steps' log
+expect_checksum grown '944126372 100001'
+
+for _ in 1 2 3 4 5 6 7 8 9 10; do cat grown; done > million
+marathon start --from million --steps 3000 > stepped
+expect_checksum stepped '3370432797 1001237'
+
+# 544…4455…555 makes the vector loop give up, since a carry runs through all million digits.
+repeated() { head -c "$2" /dev/zero | tr '\0' "$1"; }
+{ printf 5; repeated 4 499999; repeated 5 500000; } > ripple
+{ printf 11; repeated 0 999999; echo; } > expected
+marathon start --from ripple --steps 1 | cmp - expected
