@@ -4,36 +4,38 @@ import ./number { Number }
 pub type Count = Int where it >= 0, "can't be negative"
 
 // A chase is nothing but this state, so it can be put down and picked up between any two steps.
-pub data Chase { start: Number, steps: Count, number: Number }
+pub data Chase { start: Number, limits: Limits, steps: Count, number: Number }
 
 // Both limits are totals for the whole chase. Each default is too large ever to be met.
 pub data Limits { steps: Count = Int.max_value(), digits: Count = Int.max_value() }
 
 pub type Ending = palindrome | step_limit | digit_limit
 
-pub fn Chase.new(start: Number) -> Chase { Chase { start, steps: 0, number: start } }
+pub fn Chase.new(start: Number, limits: Limits) -> Chase {
+  Chase { start, limits, steps: 0, number: start }
+}
 
 // By the hobby's convention the starting number doesn't count, so 9999 is there to be chased.
 pub fn Chase.has_palindrome(self) -> Bool { @steps > 0 and @number.is_palindrome() }
 
 // Says why the chase is over, or returns none if it should go on.
-pub fn Chase.ending(self, limits: Limits) -> Ending? {
+pub fn Chase.ending(self) -> Ending? {
   if @has_palindrome() { return :palindrome }
-  if @steps >= limits.steps { return :step_limit }
-  if @number.digit_count() >= limits.digits { return :digit_limit }
+  if @steps >= @limits.steps { return :step_limit }
+  if @number.digit_count() >= @limits.digits { return :digit_limit }
   none
 }
 
 // Takes steps until the chase is over or about `word_budget` words have been added. A budget in
 // words makes a call take about the same time however long the number is.
-pub fn Chase.advance(edit self, limits: Limits, word_budget: Int, edit scratch: List<u64>) {
+pub fn Chase.advance(edit self, word_budget: Int, edit scratch: List<u64>) {
   require word_budget > 0
-  claim @start == old @start
-  claim @steps <= max(old @steps, limits.steps)
-  claim if (old self).ending(limits) is none { @steps > old @steps } else { self == old self }
+  claim @start == old @start and @limits == old @limits
+  claim @steps <= max(old @steps, @limits.steps)
+  claim if (old self).ending() is none { @steps > old @steps } else { self == old self }
 
   var words_left = word_budget
-  while words_left > 0 and @ending(limits) is none {
+  while words_left > 0 and @ending() is none {
     words_left -= @number.words.size
     @number.reverse_and_add(edit scratch)
     @steps += 1

@@ -1,8 +1,9 @@
 import ./schoolbook
 
 fn chase_to_end(start: Str, limits: Limits, word_budget: Int = 1000) -> Chase {
-  var chase = Chase.new(Number.parse(start) else panic("not a number")), scratch = List<u64>()
-  while chase.ending(limits) is none { chase.advance(limits, word_budget, edit scratch) }
+  var chase = Chase.new(Number.parse(start) else panic("not a number"), limits)
+  var scratch = List<u64>()
+  while chase.ending() is none { chase.advance(word_budget, edit scratch) }
   chase
 }
 
@@ -29,7 +30,7 @@ test "a palindrome at the start doesn't count" {
 
 test "a palindrome on the last step that's allowed is reported as one" {
   limits = each(Limits { steps: 1 }, Limits { digits: 3 })
-  expect chase_to_end("56", limits).ending(limits) == :palindrome
+  expect chase_to_end("56", limits).ending() == :palindrome
 }
 
 test "a chase ends where the model does, whatever the budget" (

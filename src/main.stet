@@ -69,12 +69,11 @@ fn print_number(number: Number) {
   io.write_stdout(text + "\n")
 }
 
-fn run_chase(take chase: Chase, options: Options) {
-  limits = options.limits()
+fn run_chase(take chase: Chase) {
   var scratch = List<u64>()
   loop {
-    chase.advance(limits, words_per_batch, edit scratch)
-    if chase.ending(limits) is some(ending) {
+    chase.advance(words_per_batch, edit scratch)
+    if chase.ending() is some(ending) {
       io.print_error(report.conclusion(chase, ending))
       print_number(chase.number)
       return
@@ -84,7 +83,8 @@ fn run_chase(take chase: Chase, options: Options) {
 
 fn dispatch(options: Options) {
   match options.command {
-    :start(typed, start) => run_chase(Chase.new(starting_number(typed, start.from)), options)
+    :start(typed, start) =>
+      run_chase(Chase.new(starting_number(typed, start.from), options.limits()))
   }
 }
 
