@@ -19,6 +19,14 @@ pub fn Number.parse(text: [u8]) -> Number? {
   Number { words }
 }
 
+// Returns none unless the words are a number's, with decimal digits and no leading zero word.
+pub fn Number.from_words(words: [u64]) -> Number? {
+  top = try words.last()
+  if top == 0 and words.size > 1 { return none }
+  if not words.all(packed => word.is_decimal(packed)) { return none }
+  Number { words: copy words }
+}
+
 pub fn Number.digit_count(self) -> Int {
   top = @words[@words.size - 1]
   digits_per_word * (@words.size - 1) + max(top.bit_width().ceil_div(4), 1)

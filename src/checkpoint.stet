@@ -1,0 +1,65 @@
+// The checkpoint format: a heading, the chase, and a CRC-32 of both in four little-endian bytes.
+import bytes { Bytes }
+import crc
+import ./chase { Chase, Count, Limits }
+import ./number { Number }
+
+const heading = "reverse-and-add checkpoint\n"
+const checksum_size = 4
+
+data Saved { start: List<u64>, limits: Limits, steps: Count, number: List<u64> }
+
+Saved is Bytes { is_saved = true }
+
+pub fn encode(chase: Chase) -> List<u8> {
+  saved = Saved {
+    start: chase.start.words,
+    limits: chase.limits,
+    steps: chase.steps,
+    number: chase.number.words,
+  }
+
+  var file = copy heading.bytes
+  file.extend(bytes.encode(saved))
+  file.put_le32(crc.crc32(0, file))
+  file
+}
+
+// Returns none if the file is damaged, or isn't a checkpoint at all.
+pub fn decode(file: [u8]) -> Chase? {
+  claim if result is not none { is_intact(file) }
+
+  if not is_intact(file) { return none }
+
+  body = try file[..file.size - checksum_size].strip_prefix(heading)
+  saved = try bytes.try_decode<Saved>(body)
+  Chase {
+    start: try Number.from_words(saved.start),
+    limits: saved.limits,
+    steps: saved.steps,
+    number: try Number.from_words(saved.number),
+  }
+}
+
+fn is_intact(file: [u8]) -> Bool {
+  end = file.size - checksum_size
+  end >= 0 and file.le32(end) == crc.crc32(0, file[..end])
+}
+
+// Whichever byte of a good checkpoint is changed, and to whatever, the result is refused.
+pub proof fn a_changed_byte_is_refused(good: [u8], bad: [u8], at: Int, byte: u8) {
+  require 0 <= at < good.size, byte != good[at], bad == good.with_item_at(at, byte)
+  claim if decode(good) is not none { decode(bad) is none }
+
+  end = good.size - checksum_size
+  if at < end {
+    crc.crc32_shows_change(0, good[..end], at, byte)
+    prove bad[..end] == good[..end].with_item_at(at, byte)
+  }
+}
+
+pub proof fn a_chase_reads_back(chase: Chase) {
+  require Number.from_words(chase.start.words) is not none
+  require Number.from_words(chase.number.words) is not none
+  claim decode(encode(chase)) == chase
+}
