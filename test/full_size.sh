@@ -3,8 +3,8 @@
 # checksums come from other arithmetic: a digit-by-digit adder in C, and Python's decimal module.
 set -eu
 
-# Each run takes under a second, so this limit leaves room for a slow machine.
-marathon() { timeout 20 "$PROGRAM" "$@"; }
+# An optimized build takes under a second for each run, but a development build takes up to twelve.
+marathon() { timeout 60 "$PROGRAM" "$@"; }
 
 expect_checksum() {
   [ "$(cksum < "$1")" = "$2" ] || { echo "$1 holds the wrong number"; exit 1; }
