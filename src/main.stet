@@ -2,6 +2,7 @@ import cli
 import error
 import io
 import ./chase { Chase, Count, Limits }
+import ./checkpoint_file
 import ./number { Number }
 import ./report
 
@@ -13,32 +14,38 @@ const words_per_batch = 1 << 18
 // A terminal isn't flooded with more digits than this. A file or a pipe gets them all.
 const max_digits_on_terminal = 1000
 
-// Adds a number to its own reversal until it makes a palindrome or meets a limit. With no limit
-// given, it stops at a million digits. The last number goes to standard output.
-data Options {
-  steps: Count?,   // stop when the chase has taken N steps in all
-  digits: Count?,  // stop when the number has N digits
-  command: Command,
-}
-
+// Adds a number to its own reversal until it makes a palindrome or meets a limit. A new chase with
+// no limit stops at a million digits. The last number goes to standard output.
 type Command =
-  | start(number: Text?, Start)  // begin a new chase
+  | start(number: Text?, Start)        // begin a new chase
+  | resume(checkpoint: cli.File, Run)  // carry on from a checkpoint, to its own limits or new ones
+  | show(checkpoint: cli.File)         // print a checkpoint's number and step count
 
 data Start {
-  from: cli.File?,  // read the starting number from a file
+  from: cli.File?,        // read the starting number from a file
+  checkpoint: cli.File?,  // save progress in this new file
+  run: Run,
 }
 
-Options is cli.Cli {
-  steps as "-s --steps N", digits as "-d --digits N", command as "COMMAND"
+data Run {
+  steps: Count?,               // stop when the chase has taken N steps in all
+  digits: Count?,              // stop when the number has N digits
+  save_every: Duration = 10s,  // the time between checkpoints
 }
 
-Start is cli.Cli { from as "--from FILE" }
+Command is cli.Cli
+Start is cli.Cli { from as "--from FILE", checkpoint as "-c --checkpoint FILE" }
+
+Run is cli.Cli {
+  steps as "-s --steps N", digits as "-d --digits N", save_every as "--save-every TIME"
+}
 
 // A command line that parses but makes no sense.
 type Misuse { message: LogLine }
 
-fn Options.limits(self) -> Limits {
-  if @steps is none and @digits is none { return Limits { digits: marathon_digits } }
+// Returns none if the command line gives neither limit.
+fn Run.limits(self) -> Limits? {
+  if @steps is none and @digits is none { return none }
   Limits { steps: @steps else Int.max_value(), digits: @digits else Int.max_value() }
 }
 
@@ -69,34 +76,75 @@ fn print_number(number: Number) {
   io.write_stdout(text + "\n")
 }
 
-fn run_chase(take chase: Chase) {
-  var scratch = List<u64>()
+// A failed save doesn't stop the chase, since the next one may work. Only the last is an error.
+fn try_to_save(checkpoint: Path?, chase: Chase) -> Bool {
+  path = checkpoint else return true
+  checkpoint_file.save(path, chase) catch e {
+    Log.line("marathon: step {chase.steps} wasn't saved: {e}")
+    return false
+  }
+
+  true
+}
+
+// Returns the exit code.
+fn run_chase(take chase: Chase, checkpoint: Path?, run: Run) -> u8 {
+  var scratch = List<u64>(), last_saved = Clock.monotonic()
   loop {
     chase.advance(words_per_batch, edit scratch)
     if chase.ending() is some(ending) {
+      is_saved = try_to_save(checkpoint, chase)
       io.print_error(report.conclusion(chase, ending))
       print_number(chase.number)
-      return
+      return if is_saved { 0 } else { 1 }
+    }
+
+    if Clock.monotonic() - last_saved >= run.save_every {
+      _ = try_to_save(checkpoint, chase)
+      last_saved = Clock.monotonic()
     }
   }
 }
 
-fn dispatch(options: Options) {
-  match options.command {
-    :start(typed, start) =>
-      run_chase(Chase.new(starting_number(typed, start.from), options.limits()))
+fn start(typed: Text?, options: Start) -> u8 {
+  limits = options.run.limits() else Limits { digits: marathon_digits }
+  chase = Chase.new(starting_number(typed, options.from), limits)
+  checkpoint = options.checkpoint?.path()
+  if checkpoint is some(path) { checkpoint_file.create(path, chase) }
+  run_chase(chase, checkpoint, options.run)
+}
+
+fn resume(checkpoint: Path, run: Run) -> u8 {
+  var chase = checkpoint_file.load(checkpoint)
+  if run.limits() is some(limits) { chase.limits = limits }
+
+  // This records any new limits, and finds out before the work whether it can be saved.
+  checkpoint_file.save(checkpoint, chase)
+  run_chase(chase, checkpoint, run)
+}
+
+fn show(checkpoint: Path) -> u8 {
+  chase = checkpoint_file.load(checkpoint)
+  io.print_error(report.standing(chase))
+  print_number(chase.number)
+  0
+}
+
+fn dispatch(command: Command) -> u8 {
+  match command {
+    :start(typed, options) => start(typed, options)
+    :resume(checkpoint, run) => resume(checkpoint.path(), run)
+    :show(checkpoint) => show(checkpoint.path())
   }
 }
 
 fn main() -> u8 {
-  options = cli.read<Options>("marathon") catch e { return cli.report(e) }
-  dispatch(options) catch e {
+  command = cli.read<Command>("marathon") catch e { return cli.report(e) }
+  dispatch(command) catch e {
     return match e {
       Misuse(misuse) => cli.report(cli.invalid("marathon", misuse.message))
       io.Error(problem) => io.report(1, "marathon: {problem}")
       error.Error(problem) => io.report(1, "marathon: {problem}")
     }
   }
-
-  0
 }

@@ -1,5 +1,8 @@
 // These tests run the real main on a simulated machine.
-import server/scenarios { CommandResult, run_command, start_command, write_file }
+import server/scenarios {
+  CommandResult, check_all_or_nothing, check_concurrent, read_file_bytes, run_command,
+  set_disk_fault, start_command, write_file,
+}
 
 fn with_tool(scene: fn()) { scenarios.run(main, autostart: false, scene) }
 
@@ -61,5 +64,92 @@ test "only a terminal gets a long number in short" with scenarios {
     process = start_command("start --from long", has_terminal: true)
     expect process.wait_for_exit(1m) == 0
     expect process.terminal_output().contains("\n100000000000...000000000001")
+  })
+}
+
+test "a chase in legs ends as an unbroken one does" (start: u32, legs: [u8; 3]) with scenarios {
+  with_tool(() => {
+    var steps = Int(legs[0])
+    var last = run_command("start {start} -c saved -s {steps}")
+    for leg in legs[1..] {
+      steps += leg
+      last = run_command("resume saved -s {steps}")
+    }
+
+    expect last.exit_code == 0 and last == run_command("start {start} -s {steps}")
+    expect run_command("show saved").stdout == last.stdout
+  })
+}
+
+test "a resumed chase keeps its limits until it's given new ones" with scenarios {
+  with_tool(() => {
+    first = run_command("start 196 -c saved --steps 3")
+    expect run_command("resume saved") == first
+    second = run_command("resume saved --digits 20")
+    expect second == run_command("start 196 --digits 20")
+    expect run_command("resume saved") == second
+    expect run_command("resume saved --steps 1").stdout == second.stdout
+  })
+}
+
+test "show says where a chase stands" with scenarios {
+  with_tool(() => {
+    _ = run_command("start 196 -c saved --steps 3")
+    expect run_command("show saved") == CommandResult {
+      stdout: "7436\n",
+      stderr: "196 has 4 digits after 3 steps, and no palindrome yet.\n",
+    }
+  })
+}
+
+test "a damaged checkpoint is refused and left alone" with scenarios {
+  with_tool(() => {
+    _ = run_command("start 196 -c saved --steps 100")
+    var file = read_file_bytes("saved") else panic("nothing was saved")
+    file[file.size - 10] ^= 1
+    write_file("saved", file)
+    for command in ["resume saved -s 200", "show saved"] {
+      expect run_command(command) == refusal("\"saved\" is damaged, or isn't a checkpoint")
+    }
+
+    expect read_file_bytes("saved") == file
+    expect run_command("resume missing") == refusal("\"missing\": no such file or folder")
+  })
+}
+
+test "start never overwrites a file" with scenarios {
+  with_tool(() => {
+    _ = run_command("start 196 -c saved --steps 100")
+    before = read_file_bytes("saved")
+    expect run_command("start 196 -c saved --steps 5")
+      == refusal("\"saved\" already exists, so resume it or choose another name")
+    expect read_file_bytes("saved") == before
+  })
+}
+
+test "a full disk is found before any work is done" with scenarios {
+  with_tool(() => {
+    set_disk_fault(:full)
+    result = run_command("start 196 -c saved")
+    expect result.exit_code == 1 and result.stdout == ""
+  })
+}
+
+test "whatever fails, the checkpoint is the old one or the new one" with scenarios {
+  with_tool(() => {
+    _ = run_command("start 196 -c saved --steps 10")
+    check_all_or_nothing("resume saved --steps 50", reads: ["show saved"])
+  })
+}
+
+test "two runs at once act as if one ran after the other" with scenarios {
+  (first, second) = each(
+    ("resume saved -s 20", "resume saved -s 40"),
+    ("resume saved -s 40", "resume saved -s 20"),
+    ("start 89 -c new", "start 196 -c new -s 5"),
+  )
+  with_tool(() => {
+    _ = run_command("start 196 -c saved --steps 10")
+    check_concurrent(first, second, reads: ["show saved", "show new"])
   })
 }
