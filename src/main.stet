@@ -1,6 +1,8 @@
 import cli
 import error
 import io
+import sockets
+import unix
 import ./chase { Chase, Count, Limits }
 import ./checkpoint_file
 import ./number { Number }
@@ -87,23 +89,42 @@ fn try_to_save(checkpoint: Path?, chase: Chase) -> Bool {
   true
 }
 
-// Returns the exit code.
-fn run_chase(take chase: Chase, checkpoint: Path?, run: Run) -> u8 {
+// Advances the chase until it's over, or until a signal comes, which is returned.
+fn keep_going(
+  edit chase: Chase,
+  checkpoint: Path?,
+  run: Run,
+  signals: sockets.SignalQueue,
+) -> unix.SignalKind? {
   var scratch = List<u64>(), last_saved = Clock.monotonic()
   loop {
     chase.advance(words_per_batch, edit scratch)
-    if chase.ending() is some(ending) {
-      is_saved = try_to_save(checkpoint, chase)
-      io.print_error(report.conclusion(chase, ending))
-      print_number(chase.number)
-      return if is_saved { 0 } else { 1 }
-    }
+    if chase.ending() is not none { return none }
+    if signals.next(wait: 0s) is some(signal) { return signal }
 
     if Clock.monotonic() - last_saved >= run.save_every {
       _ = try_to_save(checkpoint, chase)
       last_saved = Clock.monotonic()
     }
   }
+}
+
+// Returns the exit code.
+fn run_chase(take chase: Chase, checkpoint: Path?, run: Run) -> u8 {
+  // Signals are queued until the last save is done, so that a second Ctrl-C can't spoil it.
+  (signal, is_saved) = sockets.receive_signals([:int, :term, :hup], signals => {
+    received = keep_going(edit chase, checkpoint, run, signals)
+    (received, try_to_save(checkpoint, chase))
+  })
+
+  io.print_error(report.conclusion(chase))
+  if signal is some(kind) {
+    Signals.exit_with_signal(kind)
+    return kind.exit_code()
+  }
+
+  print_number(chase.number)
+  if is_saved { 0 } else { 1 }
 }
 
 fn start(typed: Text?, options: Start) -> u8 {

@@ -1,7 +1,8 @@
 // These tests run the real main on a simulated machine.
+import ./checkpoint
 import server/scenarios {
-  CommandResult, check_all_or_nothing, check_concurrent, read_file_bytes, run_command,
-  set_disk_fault, start_command, write_file,
+  CommandResult, HostProcess, check_all_or_nothing, check_concurrent, power_loss, read_file_bytes,
+  run_command, set_disk_fault, start_command, write_file,
 }
 
 fn with_tool(scene: fn()) { scenarios.run(main, autostart: false, scene) }
@@ -151,5 +152,60 @@ test "two runs at once act as if one ran after the other" with scenarios {
   with_tool(() => {
     _ = run_command("start 196 -c saved --steps 10")
     check_concurrent(first, second, reads: ["show saved", "show new"])
+  })
+}
+
+// This takes several batches, and saves after each. Simulated time only passes while it saves.
+const long_chase = "start 196 --digits 5000"
+
+fn saved_steps() -> Int {
+  file = read_file_bytes("saved") else return 0
+  chase = checkpoint.decode(file) else panic("a checkpoint was seen half written")
+  chase.steps
+}
+
+fn start_long_chase() -> HostProcess {
+  process = start_command("{long_chase} -c saved --save-every 0s")
+  while saved_steps() == 0 {
+    expect process.exit_code() is none
+    scenarios.wait(1ms)
+  }
+
+  process
+}
+
+test "a signal saves the chase, which then resumes to the same end" with scenarios {
+  signal = each(unix.SignalKind.int, unix.SignalKind.term, unix.SignalKind.hup)
+  with_tool(() => {
+    process = start_long_chase()
+    process.signal(signal)
+    expect process.wait_for_exit(1m) == Int(signal.exit_code())
+    expect process.stdout() == ""
+    expect process.stderr() == "Interrupted. " + run_command("show saved").stderr
+    expect run_command("resume saved") == run_command(long_chase)
+  })
+}
+
+test "after a power cut, the chase resumes to the same end" with scenarios {
+  with_tool(() => {
+    _ = start_long_chase()
+    power_loss()
+    unbroken = run_command(long_chase)
+    expect run_command("show saved").stdout.size < unbroken.stdout.size
+    expect run_command("resume saved") == unbroken
+  })
+}
+
+test "a disk that fills up costs neither the result nor the last checkpoint" with scenarios {
+  with_tool(() => {
+    process = start_long_chase()
+    set_disk_fault(:full)
+    expect process.wait_for_exit(1m) == 1
+    expect process.stderr().contains("wasn't saved")
+
+    set_disk_fault(:ok)
+    unbroken = run_command(long_chase)
+    expect process.stdout() == unbroken.stdout
+    expect run_command("resume saved") == unbroken
   })
 }

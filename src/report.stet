@@ -1,5 +1,5 @@
 // The words that the program shows to its user.
-import ./chase { Chase, Ending }
+import ./chase { Chase }
 import ./number { Number }
 
 // Shortens a number that has more than `max_digits` digits to its two ends.
@@ -27,7 +27,9 @@ pub fn standing(chase: Chase) -> Text {
   "{start} has {size} after {steps}, and no palindrome yet."
 }
 
-pub fn conclusion(chase: Chase, ending: Ending) -> Text {
+// Says why a run stopped, and where.
+pub fn conclusion(chase: Chase) -> Text {
+  ending = chase.ending() else return "Interrupted. {standing(chase)}"
   match ending {
     :palindrome => standing(chase)
     :step_limit => "Reached the step limit. {standing(chase)}"

@@ -1,0 +1,36 @@
+#!/bin/sh
+# Stops the built program with real signals, and checks that it resumes to the same number and step
+# count as an unbroken run.
+set -eu
+
+# Runs the program until it has saved some new progress, and then sends it a signal. Its step limit
+# is out of reach, so the signal always finds it running.
+stop_with() {
+  signal=$1 expected_code=$2
+  before=$("$PROGRAM" show saved 2>&1)
+  "$PROGRAM" resume saved --steps 2000000 --save-every 1ms &
+  process=$!
+  while [ "$("$PROGRAM" show saved 2>&1)" = "$before" ] && kill -0 "$process"; do :; done
+  kill "-$signal" "$process"
+  code=0
+  wait "$process" || code=$?
+  [ "$code" = "$expected_code" ] || { echo "$signal gave exit code $code"; exit 1; }
+}
+
+"$PROGRAM" start 196 --checkpoint saved --steps 0
+stop_with KILL 137
+stop_with TERM 143
+stop_with INT 130
+
+steps=$("$PROGRAM" show saved 2>&1 > /dev/null | sed 's/.* after //; s/[^0-9]//g')
+steps=$((steps + 50000))
+"$PROGRAM" resume saved --steps "$steps" > resumed 2> resumed.log
+"$PROGRAM" start 196 --steps "$steps" > unbroken 2> unbroken.log
+cmp resumed unbroken
+[ "$(tail -n 1 resumed.log)" = "$(tail -n 1 unbroken.log)" ]
+
+head -c 3000 saved > cut
+code=0
+"$PROGRAM" resume cut 2> log || code=$?
+[ "$code" = 1 ]
+grep -F 'is damaged' log
