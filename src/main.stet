@@ -6,6 +6,7 @@ import unix
 import ./chase { Chase, Count, Limits }
 import ./checkpoint_file
 import ./number { Number }
+import ./progress
 import ./report
 
 const marathon_digits = 1_000_000
@@ -33,13 +34,17 @@ data Run {
   steps: Count?,               // stop when the chase has taken N steps in all
   digits: Count?,              // stop when the number has N digits
   save_every: Duration = 10s,  // the time between checkpoints
+  quiet: Bool,                 // don't show progress
 }
 
 Command is cli.Cli
 Start is cli.Cli { from as "--from FILE", checkpoint as "-c --checkpoint FILE" }
 
 Run is cli.Cli {
-  steps as "-s --steps N", digits as "-d --digits N", save_every as "--save-every TIME"
+  steps as "-s --steps N",
+  digits as "-d --digits N",
+  save_every as "--save-every TIME",
+  quiet as "-q --quiet"
 }
 
 // A command line that parses but makes no sense.
@@ -78,11 +83,15 @@ fn print_number(number: Number) {
   io.write_stdout(text + "\n")
 }
 
+// One run of a chase, from where it was started or resumed.
+type Session { chase: Chase, checkpoint: Path?, save_every: Duration, display: progress.Display }
+
 // A failed save doesn't stop the chase, since the next one may work. Only the last is an error.
-fn try_to_save(checkpoint: Path?, chase: Chase) -> Bool {
-  path = checkpoint else return true
-  checkpoint_file.save(path, chase) catch e {
-    Log.line("marathon: step {chase.steps} wasn't saved: {e}")
+fn Session.try_to_save(edit self) -> Bool {
+  path = @checkpoint else return true
+  checkpoint_file.save(path, @chase) catch e {
+    @display.clear()
+    Log.line("marathon: step {@chase.steps} wasn't saved: {e}")
     return false
   }
 
@@ -90,40 +99,41 @@ fn try_to_save(checkpoint: Path?, chase: Chase) -> Bool {
 }
 
 // Advances the chase until it's over, or until a signal comes, which is returned.
-fn keep_going(
-  edit chase: Chase,
-  checkpoint: Path?,
-  run: Run,
-  signals: sockets.SignalQueue,
-) -> unix.SignalKind? {
+fn Session.keep_going(edit self, signals: sockets.SignalQueue) -> unix.SignalKind? {
   var scratch = List<u64>(), last_saved = Clock.monotonic()
   loop {
-    chase.advance(words_per_batch, edit scratch)
-    if chase.ending() is not none { return none }
+    @chase.advance(words_per_batch, edit scratch)
+    if @chase.ending() is not none { return none }
     if signals.next(wait: 0s) is some(signal) { return signal }
 
-    if Clock.monotonic() - last_saved >= run.save_every {
-      _ = try_to_save(checkpoint, chase)
+    if Clock.monotonic() - last_saved >= @save_every {
+      _ = @try_to_save()
       last_saved = Clock.monotonic()
     }
+
+    @display.update(@chase)
   }
 }
 
 // Returns the exit code.
 fn run_chase(take chase: Chase, checkpoint: Path?, run: Run) -> u8 {
+  display = progress.Display.new(chase, run.quiet)
+  var session = Session { chase, checkpoint, save_every: run.save_every, display }
+
   // Signals are queued until the last save is done, so that a second Ctrl-C can't spoil it.
   (signal, is_saved) = sockets.receive_signals([:int, :term, :hup], signals => {
-    received = keep_going(edit chase, checkpoint, run, signals)
-    (received, try_to_save(checkpoint, chase))
+    received = session.keep_going(signals)
+    (received, session.try_to_save())
   })
 
-  io.print_error(report.conclusion(chase))
+  session.display.clear()
+  io.print_error(report.conclusion(session.chase))
   if signal is some(kind) {
     Signals.exit_with_signal(kind)
     return kind.exit_code()
   }
 
-  print_number(chase.number)
+  print_number(session.chase.number)
   if is_saved { 0 } else { 1 }
 }
 

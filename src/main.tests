@@ -209,3 +209,23 @@ test "a disk that fills up costs neither the result nor the last checkpoint" wit
     expect run_command("resume saved") == unbroken
   })
 }
+
+test "progress is a line at a time in a log, redrawn on a terminal, and absent if quiet"
+    with scenarios {
+  with_tool(() => {
+    set_disk_fault(:slow(2s))  // This makes time pass between the batches.
+    command = "{long_chase} --save-every 0s -c"
+    conclusion =
+      "Reached the digit limit. 196 has 5,000 digits after 12,066 steps, and no palindrome yet."
+
+    logged = run_command("{command} a").stderr.lines()
+    expect logged.size > 1 and logged.last() == conclusion
+    expect logged[..logged.size - 1].all(line => line.starts_with("[#") and line.ends_with(" left"))
+
+    expect run_command("{command} b --quiet").stderr == "{conclusion}\n"
+
+    process = start_command("{command} c", has_terminal: true)
+    expect process.wait_for_exit(10m) == 0
+    expect process.terminal_output().contains(" left\x1b[?7h\r\x1b[K{conclusion}")
+  })
+}

@@ -1,0 +1,85 @@
+// Shows how far a chase has come. A step costs more as the number grows, so progress is measured
+// in digits added and not in steps.
+import ./chase { Chase }
+
+// This is 196's average, and others are close. It only feeds estimates.
+const digits_gained_per_step = 0.414
+const bar_width = 16
+
+fn work_done(chase: Chase) -> F64 {
+  F64(chase.steps) * F64(chase.start.digit_count() + chase.number.digit_count()) / 2.0
+}
+
+// Estimates the work up to the nearer limit, for a chase that isn't over.
+fn work_left(chase: Chase) -> F64 {
+  digits = chase.number.digit_count()
+  steps = min(
+    F64(chase.limits.steps - chase.steps),
+    F64(chase.limits.digits - digits) / digits_gained_per_step,
+  )
+  steps * (F64(digits) + steps * digits_gained_per_step / 2.0)
+}
+
+fn rough_time(estimate: F64) -> Text {
+  seconds = estimate.ceil().to_int(0, 365 * 86_400) else return "over a year"
+  if seconds < 60 { return "{seconds}s" }
+  if seconds < 3600 { return "{seconds / 60}m {seconds % 60}s" }
+  if seconds < 86_400 { return "{seconds / 3600}h {seconds / 60 % 60}m" }
+  "{seconds / 86_400}d {seconds / 3600 % 24}h"
+}
+
+// `speed` is this run's work per second.
+fn status_line(chase: Chase, speed: F64) -> Text {
+  (done, left) = (work_done(chase), work_left(chase))
+  percent = (100.0 * done / (done + left)).to_int_clamped(0, 99)
+  bar = "#".repeat((percent * bar_width + 50) / 100).pad_end(bar_width, '-')
+  position = "step {chase.steps.with_commas()}  {chase.number.digit_count().with_commas()} digits"
+  "[{bar}] {"{percent}".pad_start(2)}%  {position}  {rough_time(left / speed)} left"
+}
+
+pub table Style | interval: Duration {
+  silent        | forever
+  lines         | 5s
+  redrawn       | 200ms
+}
+
+pub type Display {
+  style: Style,
+  began: MonotonicTime,
+  work_at_start: F64,
+  last_shown: MonotonicTime,
+  is_on_screen: Bool = false,
+}
+
+pub fn Display.new(chase: Chase, is_quiet: Bool) -> Display {
+  style: Style = if is_quiet {
+    :silent
+  } else if Terminal.is_terminal(:error) {
+    :redrawn
+  } else {
+    :lines
+  }
+
+  now = Clock.monotonic()
+  Display { style, began: now, work_at_start: work_done(chase), last_shown: now }
+}
+
+// Shows a chase that isn't over, if it's time to. Progress that can't be written is no reason to
+// stop, so a failed write is ignored.
+pub fn Display.update(edit self, chase: Chase) {
+  now = Clock.monotonic()
+  if now - @last_shown < @style.interval { return }
+
+  @last_shown = now
+  line = status_line(chase, (work_done(chase) - @work_at_start) / (now - @began).float_seconds())
+  @is_on_screen = @style == :redrawn
+
+  // Wrapping is turned off for the line, or a narrow terminal would scroll at every redraw.
+  _ = Stderr.write(if @is_on_screen { "\r\x1b[K\x1b[?7l{line}\x1b[?7h" } else { "{line}\n" })
+}
+
+// Makes room for a message.
+pub fn Display.clear(edit self) {
+  if @is_on_screen { _ = Stderr.write("\r\x1b[K") }
+  @is_on_screen = false
+}

@@ -1,0 +1,26 @@
+import ./chase { Limits }
+import ./number { Number }
+
+fn chase_at(steps: Int, digits: Int, limits: Limits) -> Chase {
+  start = Number.parse("196") else panic("not a number")
+  number = Number.parse("7".repeat(digits)) else panic("not a number")
+  Chase { start, limits, steps, number }
+}
+
+test "half of the digits is a quarter of the work" {
+  expect status_line(chase_at(12_080, 5000, Limits { digits: 10_000 }), 1_000_000.0)
+    == "[####------------] 25%  step 12,080  5,000 digits  1m 31s left"
+}
+
+test "the nearer limit sets the estimate" {
+  expect status_line(chase_at(12_080, 5000, Limits { steps: 12_100, digits: 10_000 }), 10_000.0)
+    == "[################] 99%  step 12,080  5,000 digits  11s left"
+}
+
+test "a limit that's out of reach can still be shown" {
+  expect status_line(chase_at(1, 3, Limits {}), 1.0)
+    == "[----------------]  0%  step 1  3 digits  over a year left"
+}
+
+expect rough_time(0.2) == "1s" and rough_time(59.5) == "1m 0s"
+expect rough_time(7500.0) == "2h 5m" and rough_time(100_000.0) == "1d 3h"
