@@ -52,10 +52,7 @@ pub proof fn a_changed_byte_is_refused(good: [u8], bad: [u8], at: Int, byte: u8)
   claim if decode(good) is not none { decode(bad) is none }
 
   end = good.size - checksum_size
-  if at < end {
-    crc.crc32_shows_change(0, good[..end], at, byte)
-    prove bad[..end] == good[..end].with_item_at(at, byte)
-  }
+  if at < end { crc.crc32_shows_change(0, good[..end], at, byte) }
 }
 
 pub proof fn a_chase_reads_back(chase: Chase) {
