@@ -11,3 +11,14 @@
 4. A damaged checkpoint is refused, and never chased.
 5. My saved progress isn't lost to a crash, a full disk, a second run or a repeated command.
 6. A hundred thousand digits take seconds, and so do a few thousand steps at a million digits.
+
+## Other rules
+- A chase that meets a palindrome and a limit on the same step reports the palindrome.
+- A limit that's already met takes no steps, and never winds a chase back.
+- A starting number's leading zeros are dropped. In a `--from` file, white space is skipped.
+- An interrupted run prints no number, and ends by the signal that it received.
+- A run saves its checkpoint before its first step, and stops at once if it can't. If a later save
+  fails, it warns and carries on. If the last one fails, it still prints its result, and exits with 1.
+- A save leaves the file alone if another run has taken the same chase further, and fails if the file
+  now holds a chase from another starting number. A file that's damaged during a run is replaced.
+- Progress is redrawn in place on a terminal. Elsewhere it's a line every five seconds.
