@@ -1,4 +1,4 @@
-import random
+import ./samples { Mix, random_digits }
 import ./schoolbook
 
 fn number(text: Str) -> Number { Number.parse(text) else panic("not a number") }
@@ -29,14 +29,6 @@ fn expect_schoolbook_steps(start: Str, steps: Int) {
   }
 }
 
-// Returns digits that are drawn from `choices`, after a first one that isn't 0.
-fn random_digits(size: Int, choices: Str, seed: u64) -> Text {
-  var rng = random.new(seed)
-  var text = "{1 + rng.below(9)}"
-  while text.size < size { text.push(choices[rng.below(choices.size)]) }
-  text
-}
-
 test "196 agrees with schoolbook addition as it grows" { expect_schoolbook_steps("196", 800) }
 
 test "zero stays zero" { expect_schoolbook_steps("0", 2) }
@@ -59,13 +51,6 @@ test "a carry runs the whole length of a number" {
 }
 
 type Length = Int where 1 <= it <= 600
-
-table Mix | digits: Str {
-  uniform | "0123456789"
-  extreme | "09"
-  middle  | "45"
-  sparse  | "000000000000000000000009"
-}
 
 test "generated numbers agree with schoolbook addition" (size: Length, mix: Mix, seed: u64) {
   expect_schoolbook_steps(random_digits(size, mix.digits, seed), 3)

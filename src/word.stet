@@ -7,8 +7,8 @@ pub type Carry = u64 where it <= 1
 
 pub data Sum { word: u64, carry: Carry }
 
-const sixes: u64 = 0x6666_6666_6666_6666
-const eights: u64 = 0x8888_8888_8888_8888
+pub const sixes: u64 = 0x6666_6666_6666_6666
+pub const eights: u64 = 0x8888_8888_8888_8888
 const low_nibbles: u64 = 0x0f0f_0f0f_0f0f_0f0f
 
 pub fn digit(word: u64, place: Place) -> u64 { (word >> (4 * place)) & 0xf }

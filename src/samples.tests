@@ -1,0 +1,17 @@
+// Numbers for the tests to work on.
+import random
+
+pub table Mix | digits: Str {
+  uniform     | "0123456789"
+  extreme     | "09"
+  middle      | "45"
+  sparse      | "000000000000000000000009"
+}
+
+// Returns digits that are drawn from `choices`, after a first one that isn't 0.
+pub fn random_digits(size: Int, choices: Str, seed: u64) -> Text {
+  var rng = random.new(seed)
+  var text = "{1 + rng.below(9)}"
+  while text.size < size { text.push(choices[rng.below(choices.size)]) }
+  text
+}
