@@ -26,17 +26,31 @@ pub fn Chase.ending(self) -> Ending? {
   none
 }
 
-// Takes steps until the chase is over or about `word_budget` words have been added. A budget in
-// words makes a call take about the same time however long the number is.
-pub fn Chase.advance(edit self, word_budget: Int, edit scratch: List<u64>) {
-  require word_budget > 0
-  claim @start == old @start and @limits == old @limits
-  claim @steps <= max(old @steps, @limits.steps)
-  claim if (old self).ending() is none { @steps > old @steps } else { self == old self }
+// Takes steps until the chase is over or it has taken `step_budget` more.
+pub fn Chase.advance(edit self, step_budget: Int) {
+  require step_budget > 0
+  tested claim same as Chase.advance_plainly
+  tested claim @start == old @start and @limits == old @limits
+  tested claim @steps <= max(old @steps, @limits.steps)
+  tested claim if (old self).ending() is none { @steps > old @steps } else { self == old self }
 
-  var words_left = word_budget
-  while words_left > 0 and @ending() is none {
-    words_left -= @number.words.size
+  var budget = step_budget
+  while budget > 0 and @ending() is none {
+    // A step adds one digit at most, so this many can't pass either limit.
+    allowed = min(@limits.steps - @steps, @limits.digits - @number.digit_count())
+    taken = @number.advance(min(budget, allowed))
+    @steps += taken
+    budget -= taken
+  }
+}
+
+// What `advance` is tested against.
+fn Chase.advance_plainly(edit self, step_budget: Int) {
+  require step_budget > 0
+
+  var scratch = List<u64>()
+  for _ in 0..step_budget {
+    if @ending() is not none { return }
     @number.reverse_and_add(edit scratch)
     @steps += 1
   }

@@ -1,9 +1,9 @@
+import ./samples { random_digits }
 import ./schoolbook
 
-fn chase_to_end(start: Str, limits: Limits, word_budget: Int = 1000) -> Chase {
+fn chase_to_end(start: Str, limits: Limits, step_budget: Int = 1000) -> Chase {
   var chase = Chase.new(Number.parse(start) else panic("not a number"), limits)
-  var scratch = List<u64>()
-  while chase.ending() is none { chase.advance(word_budget, edit scratch) }
+  while chase.ending() is none { chase.advance(step_budget) }
   chase
 }
 
@@ -37,7 +37,7 @@ test "a chase ends where the model does, whatever the budget" (
   start: u32,
   steps: u8,
   digits: u8,
-  word_budget: u8,
+  step_budget: u8,
 ) {
   var expected = "{start}", taken = 0
   while taken < steps and expected.size < digits {
@@ -46,6 +46,24 @@ test "a chase ends where the model does, whatever the budget" (
     if schoolbook.is_palindrome(expected) { break }
   }
 
-  chase = chase_to_end("{start}", Limits { steps, digits }, Int(word_budget) + 1)
+  chase = chase_to_end("{start}", Limits { steps, digits }, Int(step_budget) + 1)
   expect chase.steps == taken and chase.number.decimal() == expected
+}
+
+fn expect_plain_ending(start: Str, limits: Limits) -> Chase {
+  var plain = Chase.new(Number.parse(start) else panic("not a number"), limits)
+  plain.advance_plainly(Int.max_value())
+  expect chase_to_end(start, limits) == plain
+  plain
+}
+
+test "a long number stops exactly at either limit" {
+  limits = each(Limits { steps: 333 }, Limits { digits: 3100 })
+  _ = expect_plain_ending(random_digits(3000, "0123456789", 1), limits)
+}
+
+test "a long number stops at a palindrome" {
+  gap = "0".repeat(1500)
+  chase = expect_plain_ending("1{gap}1{gap}1", Limits { steps: 100 })
+  expect chase.ending() == :palindrome
 }

@@ -1,7 +1,6 @@
 fn chase_of(start: Str, steps: Count) -> Chase {
   var chase = Chase.new(Number.parse(start) else panic("not a number"), Limits { steps })
-  var scratch = List<u64>()
-  chase.advance(Int.max_value(), edit scratch)
+  chase.advance(Int.max_value())
   chase
 }
 

@@ -6,8 +6,7 @@ with Fs, Disk, FileInfo, FileControl = FakeDisk.new()
 
 fn chase_of(start: Str, steps: Int) -> Chase {
   var chase = Chase.new(Number.parse(start) else panic("not a number"), Limits { steps })
-  var scratch = List<u64>()
-  chase.advance(Int.max_value(), edit scratch)
+  chase.advance(Int.max_value())
   chase
 }
 

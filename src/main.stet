@@ -11,9 +11,6 @@ import ./report
 
 const marathon_digits = 1_000_000
 
-// This is how much is done between two looks at the world outside. It takes under a millisecond.
-const words_per_batch = 1 << 18
-
 // A terminal isn't flooded with more digits than this. A file or a pipe gets them all.
 const max_digits_on_terminal = 1000
 
@@ -83,6 +80,10 @@ fn print_number(number: Number) {
   io.write_stdout(text + "\n")
 }
 
+// Returns how many steps to take between two looks at the world outside. At a million digits they
+// take some tens of milliseconds. A longer number takes fewer, down to what's worth a leap.
+fn batch_steps(number: Number) -> Int { ((1 << 28) / number.words.size).clamp(256, 4096) }
+
 // One run of a chase, from where it was started or resumed.
 type Session { chase: Chase, checkpoint: Path?, save_every: Duration, display: progress.Display }
 
@@ -100,9 +101,9 @@ fn Session.try_to_save(edit self) -> Bool {
 
 // Advances the chase until it's over, or until a signal comes, which is returned.
 fn Session.keep_going(edit self, signals: sockets.SignalQueue) -> unix.SignalKind? {
-  var scratch = List<u64>(), last_saved = Clock.monotonic()
+  var last_saved = Clock.monotonic()
   loop {
-    @chase.advance(words_per_batch, edit scratch)
+    @chase.advance(batch_steps(@chase.number))
     if @chase.ending() is not none { return none }
     if signals.next(wait: 0s) is some(signal) { return signal }
 

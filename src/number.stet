@@ -1,6 +1,10 @@
 // A whole number of any length, packed sixteen decimal digits to a word.
+import ./leap { leap, longest_leap }
 import ./reversal
 import ./word { Place, digits_per_word }
+
+// Single steps are taken this many at a time, to share their scratch list.
+const min_run = 64
 
 // The lowest word comes first. The top word isn't 0 unless it's the only one.
 pub type Number { pub readonly words: List<u64> } where words.size > 0
@@ -58,4 +62,23 @@ pub fn Number.reverse_and_add(edit self, edit scratch: List<u64>) {
   carry = reversal.add_reversal(@words, @padding(), edit scratch)
   if carry == 1 { scratch.push(1) }
   swap(edit @words, edit scratch)
+}
+
+// Takes up to `max_steps` steps, of which none but the last makes a palindrome, and returns how
+// many it took. A long number takes them in one leap if it can.
+pub fn Number.advance(edit self, max_steps: Int) -> Int {
+  require max_steps > 0
+  claim 0 < result <= max_steps
+
+  digits = @digit_count()
+  steps = min(max_steps, longest_leap(digits))
+  if steps > 0 and leap(edit @words, digits, steps) { return steps }
+
+  // After a leap has failed, its steps are all taken singly, so the time that it lost stays small.
+  var scratch = List<u64>(), taken = 0
+  loop {
+    @reverse_and_add(edit scratch)
+    taken += 1
+    if taken >= min(max_steps, max(steps, min_run)) or @is_palindrome() { return taken }
+  }
 }

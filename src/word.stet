@@ -39,6 +39,20 @@ pub inline fn shift_up(high: u64, low: u64, places: Place) -> u64 {
   (high <<% (4 * places)) | ((low >> 1) >> (63 - 4 * places))
 }
 
+// Moves `low` down by some places, and fills the gap with the bottom digits of the word above it.
+pub inline fn shift_down(high: u64, low: u64, places: Place) -> u64 {
+  claim every place in 0..16 {
+    digit(result, place)
+      == if place + places < 16 {
+        digit(low, place + places)
+      } else {
+        digit(high, place + places - 16)
+      }
+  } by bits
+
+  (low >> (4 * places)) | ((high <<% 1) <<% (63 - 4 * places))
+}
+
 // Adds two words of digits. With six added to every digit, a place overflows its nibble exactly
 // when it reaches ten, so one binary addition does all the decimal carries. A place that carried
 // has lost its six in doing so, and the others have it taken off again.
@@ -68,6 +82,7 @@ expect is_decimal(0x9876_5432_1098_7654) and not is_decimal(0x00a0)
 expect mirror(0x0123_4567_8900_0196) == 0x6910_0098_7654_3210
 expect shift_up(0x196, 0x8870_0000_0000_0001, 3) == 0x196_887
 expect shift_up(0x196, 0x8870_0000_0000_0001, 0) == 0x196
+expect shift_down(0x196, 0x8870_0000_0000_0001, 3) == 0x1968_8700_0000_0000
 expect add(0x196, 0x691, 0) == Sum { word: 0x887, carry: 0 }
 expect add(0x887, 0x788, 1) == Sum { word: 0x1676, carry: 0 }
 expect add(0x9999_9999_9999_9999, 0, 1) == Sum { word: 0, carry: 1 }
