@@ -26,10 +26,10 @@ pub fn Chase.ending(self) -> Ending? {
   none
 }
 
-// Takes steps until the chase is over or it has taken `step_budget` more.
-pub fn Chase.advance(edit self, step_budget: Int) {
-  require step_budget > 0
-  tested claim same as Chase.advance_plainly
+// Takes steps until the chase is over or it has taken `step_budget` more. The count of
+// cores only says how to share out the work.
+pub fn Chase.advance(edit self, step_budget: Int, cores: Int = 1) {
+  require step_budget > 0, cores > 0
   tested claim @start == old @start and @limits == old @limits
   tested claim @steps <= max(old @steps, @limits.steps)
   tested claim if (old self).ending() is none { @steps > old @steps } else { self == old self }
@@ -38,20 +38,8 @@ pub fn Chase.advance(edit self, step_budget: Int) {
   while budget > 0 and @ending() is none {
     // A step adds one digit at most, so this many can't pass either limit.
     allowed = min(@limits.steps - @steps, @limits.digits - @number.digit_count())
-    taken = @number.advance(min(budget, allowed))
+    taken = @number.advance(min(budget, allowed), cores)
     @steps += taken
     budget -= taken
-  }
-}
-
-// What `advance` is tested against.
-fn Chase.advance_plainly(edit self, step_budget: Int) {
-  require step_budget > 0
-
-  var scratch = List<u64>()
-  for _ in 0..step_budget {
-    if @ending() is not none { return }
-    @number.reverse_and_add(edit scratch)
-    @steps += 1
   }
 }

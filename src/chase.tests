@@ -1,4 +1,4 @@
-import ./samples { random_digits }
+import ./samples { Mix, random_digits }
 import ./schoolbook
 
 fn chase_to_end(start: Str, limits: Limits, step_budget: Int = 1000) -> Chase {
@@ -50,20 +50,49 @@ test "a chase ends where the model does, whatever the budget" (
   expect chase.steps == taken and chase.number.decimal() == expected
 }
 
-fn expect_plain_ending(start: Str, limits: Limits) -> Chase {
-  var plain = Chase.new(Number.parse(start) else panic("not a number"), limits)
-  plain.advance_plainly(Int.max_value())
-  expect chase_to_end(start, limits) == plain
-  plain
+// The plain version of `advance`, which looks for an ending before every step.
+fn Chase.finish_plainly(edit self) {
+  var scratch = List<u64>()
+  while @ending() is none {
+    @number.reverse_and_add(edit scratch)
+    @steps += 1
+  }
+}
+
+fn expect_plain_ending(start: Str, limits: Limits, step_budget: Int = 1000, cores: Int = 4) {
+  var fast = Chase.new(Number.parse(start) else panic("not a number"), limits)
+  var plain = copy fast
+  while fast.ending() is none { fast.advance(step_budget, cores) }
+  plain.finish_plainly()
+  expect fast == plain
+}
+
+test "196 climbs into leaps as it does in single steps" {
+  expect_plain_ending("196", Limits { digits: 4000 })
 }
 
 test "a long number stops exactly at either limit" {
-  limits = each(Limits { steps: 333 }, Limits { digits: 3100 })
-  _ = expect_plain_ending(random_digits(3000, "0123456789", 1), limits)
+  limits = each(Limits { steps: 333 }, Limits { digits: 7100 })
+  expect_plain_ending(random_digits(7000, "0123456789", 1), limits)
 }
 
-test "a long number stops at a palindrome" {
-  gap = "0".repeat(1500)
-  chase = expect_plain_ending("1{gap}1{gap}1", Limits { steps: 100 })
-  expect chase.ending() == :palindrome
+test "a long number stops at a palindrome that comes in the middle of a leap" {
+  gap = "0".repeat(4000)
+  start = "1{gap}19{gap}1"
+  expect chase_to_end(start, Limits { steps: 100 }).steps == 2
+  expect_plain_ending(start, Limits { steps: 100 })
+}
+
+type Length = Int where 2000 <= it <= 14_000
+
+test "a long chase ends where the plain one does" (
+  size: Length,
+  mix: Mix,
+  seed: u64,
+  steps: u8,
+  step_budget: u8,
+  cores: u8,
+) {
+  start = random_digits(size, mix.digits, seed)
+  expect_plain_ending(start, Limits { steps }, Int(step_budget) + 1, Int(cores) + 1)
 }

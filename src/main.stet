@@ -1,4 +1,5 @@
 import cli
+import cores
 import error
 import io
 import sockets
@@ -103,7 +104,7 @@ fn Session.try_to_save(edit self) -> Bool {
 fn Session.keep_going(edit self, signals: sockets.SignalQueue) -> unix.SignalKind? {
   var last_saved = Clock.monotonic()
   loop {
-    @chase.advance(batch_steps(@chase.number))
+    @chase.advance(batch_steps(@chase.number), cores.count())
     if @chase.ending() is not none { return none }
     if signals.next(wait: 0s) is some(signal) { return signal }
 

@@ -66,13 +66,13 @@ pub fn Number.reverse_and_add(edit self, edit scratch: List<u64>) {
 
 // Takes up to `max_steps` steps, of which none but the last makes a palindrome, and returns how
 // many it took. A long number takes them in one leap if it can.
-pub fn Number.advance(edit self, max_steps: Int) -> Int {
-  require max_steps > 0
+pub fn Number.advance(edit self, max_steps: Int, cores: Int) -> Int {
+  require max_steps > 0, cores > 0
   claim 0 < result <= max_steps
 
   digits = @digit_count()
   steps = min(max_steps, longest_leap(digits))
-  if steps > 0 and leap(edit @words, digits, steps) { return steps }
+  if steps > 0 and leap(edit @words, digits, steps, cores) { return steps }
 
   // After a leap has failed, its steps are all taken singly, so the time that it lost stays small.
   var scratch = List<u64>(), taken = 0
