@@ -1,4 +1,5 @@
 import ./number { Number }
+import ./row { lanes }
 import ./samples { Mix, random_digits }
 
 fn number(text: Str) -> Number { Number.parse(text) else panic("not a number") }
@@ -35,38 +36,76 @@ test "generated numbers leap to where single steps go" (size: Length, mix: Mix, 
   _ = checked_leap(random_digits(size, mix.digits, seed), 1 + Int(seed % 128))
 }
 
-// Makes `count` columns in a row add up to 9, which a carry then runs through in either half.
-fn with_nines(digits: Str, column: Int, count: Int) -> Text {
+type Direction = inward | outward
+
+// Makes `count` columns in a row add up to 9, with a carry that runs through them in just one half.
+fn with_long_carry(digits: Str, column: Int, count: Int, direction: Direction) -> Text {
   var bytes = copy digits.bytes
-  for at in column..column + count { (bytes[at], bytes[bytes.size - 1 - at]) = ('4', '5') }
+  (source, sink) = match direction {
+    :inward => (column - 1, column + count)
+    :outward => (column + count, column - 1)
+  }
+
+  for at in max(column - 1, 0)..=column + count {
+    (bytes[at], bytes[bytes.size - 1 - at]) = if at == source {
+      ('7', '7')
+    } else if at == sink {
+      ('1', '1')
+    } else {
+      ('4', '5')
+    }
+  }
+
   bytes.into_text() else panic("digits are text")
 }
 
 test "a long carry anywhere is either added or makes the leap give up" {
   digits = random_digits(min_digits, "56789", 1)
-  count = each(20, 300)
-  for column in 0..=min_digits / 2 - count by 13 {
-    _ = checked_leap(with_nines(digits, column, count), 2)
+  (count, direction) = (each(20, 300), each(Direction.all))
+  for column in 0..min_digits / 2 - count by 13 {
+    _ = checked_leap(with_long_carry(digits, column, count, direction), 2)
   }
 }
 
-// These lanes are longer than the margins, so that only the check of a seam can catch the carry.
-test "a carry that runs through a margin is caught at the seam" {
+// The lanes are longer than these carries, so that only one check is in a position to see each.
+test "a carry that comes through a margin is caught at the seam" {
   digits = random_digits(32_000, "56789", 1)
   seam = digits_per_word * section_bounds(32_000, 32_016, 2)[1]
-  column = each(seam - 16 * outer_margin - 5, seam - 5)
+  strip_end = (seam + 16 * inner_margin).round_up(16 * lanes)
+  (column, count, direction) = each(
+    (seam - 16 * outer_margin - 5, 16 * outer_margin + 10, Direction.inward),
+    (seam - 5, strip_end - seam + 10, Direction.outward),
+  )
   expect checked_leap(digits, 1, 2)
-  expect not checked_leap(with_nines(digits, column, 16 * (inner_margin + 16) + 10), 1, 2)
+  expect not checked_leap(with_long_carry(digits, column, count, direction), 1, 2)
 }
 
-test "a carry that runs through the middle is caught there" {
+test "a carry that comes through the innermost margin is caught past the middle" {
   digits = random_digits(32_000, "56789", 1)
-  expect not checked_leap(with_nines(digits, 15_600, 400), 1, 2)
+  end = digits_per_word * section_bounds(32_000, 32_400, 2)[2]
+
+  // This runs outward from beyond the strip. Its mirror image runs inward, in another lane.
+  words = copy number(with_long_carry(digits, end - 5, 16 * (inner_margin + 16), :outward)).words
+  var innermost = Section.new(words, 32_000, 0, end / digits_per_word, true)
+  expect not innermost.run(32_000, innermost.forecast()[..1]).is_sound
+
+  innermost = Section.new(words, 32_000, 0, end / digits_per_word, false)
+  expect innermost.run(32_000, innermost.forecast()[..1]).is_sound
 }
 
 test "a forecast that a long carry spoils is caught" {
   digits = random_digits(32_000, "56789", 1)
-  expect not checked_leap(with_nines(digits, 0, 400), 1, 2)
+  expect not checked_leap(with_long_carry(digits, 0, 400, :outward), 1, 2)
+}
+
+test "a wrong forecast is caught at any step" {
+  digits = random_digits(min_digits, "0123456789", 1)
+  var outermost = Section.new(number(digits).words, digits.size, 0, 32, false)
+  var growth = outermost.forecast()
+  wrong = each(0..8)
+  growth[wrong] = not growth[wrong]
+  expect outermost.run(digits.size, growth[..wrong]).is_sound
+  expect not outermost.run(digits.size, growth[wrong..wrong + 1]).is_sound
 }
 
 test "sections cover the number, and none is too narrow" (extra: u32, cores: u8) {
