@@ -7,6 +7,9 @@ import ./number { Number }
 const heading = "reverse-and-add checkpoint\n"
 const checksum_size = 4
 
+// Room for all but the words, so that a long file is built without being moved.
+const max_framing_size = 256
+
 data Saved { start: List<u64>, limits: Limits, steps: Count, number: List<u64> }
 
 Saved is Bytes { is_saved = true }
@@ -20,7 +23,8 @@ pub fn encode(chase: Chase) -> List<u8> {
   }
 
   var file = copy heading.bytes
-  file.extend(bytes.encode(saved))
+  file.reserve(8 * (saved.start.size + saved.number.size) + max_framing_size)
+  bytes.encode_to(saved, edit file)
   file.put_le32(crc.crc32(0, file))
   file
 }

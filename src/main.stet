@@ -71,14 +71,13 @@ fn starting_number(typed: Text?, from: cli.File?) -> Number {
 }
 
 fn print_number(number: Number) {
-  is_terminal = Terminal.is_terminal(:output)
-  text = if is_terminal {
-    report.abbreviated(number, max_digits_on_terminal)
-  } else {
-    number.decimal()
+  if Terminal.is_terminal(:output) {
+    io.write_stdout(report.abbreviated(number, max_digits_on_terminal) + "\n")
+    return
   }
 
-  io.write_stdout(text + "\n")
+  number.write_decimal(piece => io.write_stdout(piece))
+  io.write_stdout("\n")
 }
 
 // Returns how many steps to take between two looks at the world outside. At a million digits they

@@ -6,6 +6,8 @@ import ./word { Place, digits_per_word }
 // Single steps are taken this many at a time, to share their scratch list.
 const min_run = 64
 
+const max_piece_size = 32 * 1024
+
 // The lowest word comes first. The top word isn't 0 unless it's the only one.
 pub type Number { pub readonly words: List<u64> } where words.size > 0
 
@@ -24,11 +26,11 @@ pub fn Number.parse(text: [u8]) -> Number? {
 }
 
 // Returns none unless the words are a number's, with decimal digits and no leading zero word.
-pub fn Number.from_words(words: [u64]) -> Number? {
+pub fn Number.from_words(take words: List<u64>) -> Number? {
   top = try words.last()
   if top == 0 and words.size > 1 { return none }
   if not words.all(packed => word.is_decimal(packed)) { return none }
-  Number { words: copy words }
+  Number { words }
 }
 
 pub fn Number.digit_count(self) -> Int {
@@ -36,10 +38,25 @@ pub fn Number.digit_count(self) -> Int {
   digits_per_word * (@words.size - 1) + max(top.bit_width().ceil_div(4), 1)
 }
 
+// Passes the digits to `write` a piece at a time, so that they're never all in memory as text.
+pub fn Number.write_decimal<E>(self, write: fn([u8]) fails E) {
+  var piece = @words[@words.size - 1].hex(1).into_bytes()
+  for packed in reverse @words[..@words.size - 1] {
+    if piece.size > max_piece_size - digits_per_word {
+      write(piece)
+      piece.clear()
+    }
+
+    piece.extend(word.characters(packed))
+  }
+
+  write(piece)
+}
+
 pub fn Number.decimal(self) -> Text {
-  var text = @words[@words.size - 1].hex(1)
-  for packed in reverse @words[..@words.size - 1] { text.add(packed.hex(digits_per_word)) }
-  text
+  var text = List<u8>()
+  @write_decimal(piece => text.extend(piece))
+  text.into_text() else panic("digits are text")
 }
 
 // Counts the unused places in the top word.

@@ -1,5 +1,7 @@
 // Arithmetic on sixteen decimal digits that are packed into one word. Each digit takes four bits
 // and place 0 is the lowest, so a word that's printed in hexadecimal reads as its decimal number.
+import arrays
+
 pub const digits_per_word = 16
 
 pub type Place = Int where 0 <= it < digits_per_word
@@ -18,6 +20,11 @@ pub inline fn is_decimal(word: u64) -> Bool {
 
   // A nibble is above 9 if it has its 8 bit along with its 4 or its 2 bit.
   word & ((word <<% 1) | (word <<% 2)) & eights == 0
+}
+
+// Returns the digits in ASCII, with the highest first.
+pub inline fn characters(word: u64) -> [u8; digits_per_word] {
+  arrays.filled_by(at => '0' + u8(digit(word, 15 - at)))
 }
 
 // Reverses the order of the digits, by reversing the bytes and then swapping each one's nibbles.
@@ -79,6 +86,7 @@ fn add_by_hand(a: u64, b: u64, carry_in: Carry) -> Sum {
 }
 
 expect is_decimal(0x9876_5432_1098_7654) and not is_decimal(0x00a0)
+expect characters(0x0123_4567_8900_0196)[..] == "0123456789000196".bytes
 expect mirror(0x0123_4567_8900_0196) == 0x6910_0098_7654_3210
 expect shift_up(0x196, 0x8870_0000_0000_0001, 3) == 0x196_887
 expect shift_up(0x196, 0x8870_0000_0000_0001, 0) == 0x196
