@@ -1,7 +1,8 @@
 // Takes many steps of a long number at once. The number is folded and cut into sections, which the
 // cores step in rounds, and then it's unfolded again.
 import parallel
-import ./forecast { forecast_steps }
+import ./forecast { Forecast, forecast_steps }
+import ./row { Row, zeros }
 import ./section { Report, Section, are_all_right, inner_margin, outer_margin }
 import ./word { digits_per_word }
 
@@ -13,6 +14,10 @@ const max_section_size = 1800
 
 // A section that's narrower than this isn't worth a core.
 const min_section_size = 96
+
+// A core prefetches past the ends of its strip. With no gap there, it takes its neighbor's memory
+// away at every step, which costs a tenth of the speed.
+const gap_rows = 16
 
 // Returns the most steps that one leap can take, which is 0 for a short number. A leap has to cover
 // the columns that the number will grow into, so a longer one would waste more than it saves.
@@ -38,44 +43,73 @@ pub fn leap(edit words: List<u64>, digits: Int, steps: Int, cores: Int) -> Bool 
   require cores > 0
 
   room = digits + steps / 2 + digits_per_word  // Numbers gain about 0.414 digits in a step.
-  bounds = section_bounds(digits, room, cores)
-  count = bounds.size - 1
-  var sections = parallel.filled_by(count, at => {
-    Section.new(words, digits, bounds[at], bounds[at + 1], at == count - 1)
-  })
-
-  var reports = List.filled(count, Report {}), earlier = List.filled(count, Report {})
-  var forecasts = List.filled(count, sections[0].forecast()), length = digits
+  var fold = Fold.new(words, digits, section_bounds(digits, room, cores))
   for taken in 0..steps by forecast_steps {
-    forecast = copy forecasts[0]
-    growth = forecast.first_items(steps - taken)
-    grown = length + growth.count(grows => grows)
-    if grown > room { return false }
-
-    swap(edit reports, edit earlier)
-    parallel.each_index(count, at => {
-      edit section = sections[at]
-      if taken > 0 { section.take_margins(length, earlier, at) }
-      reports[at] = section.run(length, growth)
-      if at == 0 { forecasts[at] = section.forecast() }
-    })
-
-    if not are_all_right(reports) { return false }
-    length = grown
+    if not fold.run_round(min(steps - taken, forecast_steps), room) { return false }
   }
 
-  sections.parallel_each((at, edit section) => section.take_margins(length, reports, at))
-  unfold(sections, bounds, length, edit words)
+  fold.unfold(edit words)
   true
 }
 
+type Fold {
+  digits: Int,
+  bounds: List<Int>,
+  sections: List<Section>,
+  rows: List<Row>,  // `stride` for each section. As one block, they leave no holes in the heap.
+  stride: Size,
+  reports: List<Report>,  // from the last round, if there has been one
+  forecast: Forecast,
+}
+
+fn Fold.new(words: [u64], digits: Int, take bounds: List<Int>) -> Fold {
+  count = bounds.size - 1
+  sections = List.filled_by(count, at => Section.new(bounds[at], bounds[at + 1], at == count - 1))
+  most_rows = sections.map(section => section.row_count).max() else panic("there's a section")
+  stride = most_rows + gap_rows
+  var rows = List.filled(count * stride, zeros)
+  parallel.each_index(count, at => sections[at].load(edit rows.chunk(at, stride), words, digits))
+  forecast = sections[0].forecast(rows)
+  Fold { digits, bounds, sections, rows, stride, reports: [], forecast }
+}
+
+// Returns false if the fold is of no further use, or would grow to more than `room` digits.
+fn Fold.run_round(edit self, steps: Int, room: Int) -> Bool {
+  growth = @forecast[..steps]
+  grown = @digits + growth.count(grows => grows)
+  if grown > room { return false }
+
+  var reports = List.filled(@sections.size, Report {})
+  (digits, stride, sections, earlier) = (@digits, @stride, @sections[..], @reports[..])
+  edit rows = @rows[..]
+  parallel.each_index(sections.size, at => {
+    edit own = rows.chunk(at, stride)
+    if not earlier.is_empty() { sections[at].take_margins(edit own, digits, earlier, at) }
+    reports[at] = sections[at].run(edit own, digits, growth)
+  })
+
+  @digits = grown
+  @forecast = reports[0].forecast
+  @reports = reports
+  are_all_right(@reports)
+}
+
 // The low words come from each section in turn, and then the high words from each in reverse.
-fn unfold(sections: [Section], bounds: [Int], digits: Int, edit words: List<u64>) {
+fn Fold.unfold(edit self, edit words: List<u64>) {
+  (digits, stride, sections, reports) = (@digits, @stride, @sections[..], @reports[..])
+  edit rows = @rows[..]
+  parallel.each_index(sections.size, at => {
+    sections[at].take_margins(edit rows.chunk(at, stride), digits, reports, at)
+  })
+
   size = digits.ceil_div(digits_per_word)
   words.grow_to(size, 0)
-  cuts = bounds + bounds[..sections.size].reversed().map(bound => size - bound)
-  parallel.parts(edit words, cuts, (at, edit part) => {
-    section = sections[min(at, 2 * sections.size - 1 - at)]
-    for index in 0..part.size { part[index] = section.word(digits, cuts[at] + index) }
+  cuts = @bounds + @bounds[..sections.size].reversed().map(bound => size - bound)
+  parallel.parts(edit words, cuts, (part_number, edit part) => {
+    at = min(part_number, 2 * sections.size - 1 - part_number)
+    own = rows.chunk(at, stride)
+    for index in 0..part.size {
+      part[index] = sections[at].word(own, digits, cuts[part_number] + index)
+    }
   })
 }

@@ -80,17 +80,23 @@ test "a carry that comes through a margin is caught at the seam" {
   expect not checked_leap(with_long_carry(digits, column, count, direction), 1, 2)
 }
 
+fn loaded(section: Section, digits: Str) -> List<Row> {
+  var rows = List.filled(section.row_count, zeros)
+  section.load(edit rows, number(digits).words, digits.size)
+  rows
+}
+
 test "a carry that comes through the innermost margin is caught past the middle" {
   digits = random_digits(32_000, "56789", 1)
   end = digits_per_word * section_bounds(32_000, 32_400, 2)[2]
 
   // This runs outward from beyond the strip. Its mirror image runs inward, in another lane.
-  words = copy number(with_long_carry(digits, end - 5, 16 * (inner_margin + 16), :outward)).words
-  var innermost = Section.new(words, 32_000, 0, end / digits_per_word, true)
-  expect not innermost.run(32_000, innermost.forecast()[..1]).is_sound
-
-  innermost = Section.new(words, 32_000, 0, end / digits_per_word, false)
-  expect innermost.run(32_000, innermost.forecast()[..1]).is_sound
+  spoiled = with_long_carry(digits, end - 5, 16 * (inner_margin + 16), :outward)
+  is_innermost = each(false, true)
+  section = Section.new(0, end / digits_per_word, is_innermost)
+  var rows = loaded(section, spoiled)
+  growth = section.forecast(rows)
+  expect section.run(edit rows, 32_000, growth[..1]).is_sound == not is_innermost
 }
 
 test "a forecast that a long carry spoils is caught" {
@@ -100,12 +106,13 @@ test "a forecast that a long carry spoils is caught" {
 
 test "a wrong forecast is caught at any step" {
   digits = random_digits(min_digits, "0123456789", 1)
-  var outermost = Section.new(number(digits).words, digits.size, 0, 32, false)
-  var growth = outermost.forecast()
+  outermost = Section.new(0, 32, false)
+  var rows = loaded(outermost, digits)
+  var growth = outermost.forecast(rows)
   wrong = each(0..8)
   growth[wrong] = not growth[wrong]
-  expect outermost.run(digits.size, growth[..wrong]).is_sound
-  expect not outermost.run(digits.size, growth[wrong..wrong + 1]).is_sound
+  expect outermost.run(edit rows, digits.size, growth[..wrong]).is_sound
+  expect not outermost.run(edit rows, digits.size, growth[wrong..wrong + 1]).is_sound
 }
 
 test "sections cover the number, and none is too narrow" (extra: u32, cores: u8) {

@@ -9,41 +9,33 @@ import ./word { sixes }
 // Sixteen columns. Both words read as they do in the number, so one is added to the other's mirror.
 pub data Pair { low: u64, high: u64 }
 
-// Consecutive pairs, from the outside in. Each lane holds one run of them, so a carry goes from one
-// row to the next and stays in its lane. The low half is kept biased by six and the high half
-// plain, so every addition has its bias already.
-pub type Strip { low: List<Row>, high: List<Row> } where 0 < low.size == high.size
+// A *strip* holds consecutive pairs from the outside in, as rows of low words and then as many rows
+// of high words. Each lane has one run of them, so a carry goes from one row to the next and stays
+// in its lane. The low half is kept biased by six and the high half plain, so every addition has
+// its bias already.
+pub fn rows_for(pairs: Size) -> Size { 2 * pairs.ceil_div(lanes) }
 
-// Makes a strip of at least `size` pairs, rounded up to whole rows.
-pub fn Strip.new(size: Int, pair_at: fn(Int) -> Pair) -> Strip {
-  require size > 0
-
-  rows = size.ceil_div(lanes)
-  var low = List.filled(rows, zeros), high = List.filled(rows, zeros)
+pub inline fn fill(edit strip: [Row], pair_at: fn(Int) -> Pair) {
+  height = strip.size / 2
   for lane in 0..lanes {
-    for at in 0..rows {
-      pair = pair_at(lane * rows + at)
-      (low[at][lane], high[at][lane]) = (pair.low + sixes, pair.high)
+    for at in 0..height {
+      pair = pair_at(lane * height + at)
+      (strip[at][lane], strip[height + at][lane]) = (pair.low + sixes, pair.high)
     }
   }
-
-  Strip { low, high }
 }
 
-pub fn Strip.size(self) -> Int { lanes * @low.size }
-
-pub inline fn Strip.pair(self, index: Size) -> Pair {
-  (at, lane) = (index % @low.size, index / @low.size)
-  Pair { low: @low[at][lane] - sixes, high: @high[at][lane] }
+pub inline fn get(strip: [Row], index: Size) -> Pair {
+  height = strip.size / 2
+  (at, lane) = (index % height, index / height)
+  Pair { low: strip[at][lane] - sixes, high: strip[height + at][lane] }
 }
 
-pub fn Strip.set_pair(edit self, index: Size, pair: Pair) {
-  (at, lane) = (index % @low.size, index / @low.size)
-  (@low[at][lane], @high[at][lane]) = (pair.low + sixes, pair.high)
+pub fn set(edit strip: [Row], index: Size, pair: Pair) {
+  height = strip.size / 2
+  (at, lane) = (index % height, index / height)
+  (strip[at][lane], strip[height + at][lane]) = (pair.low + sixes, pair.high)
 }
-
-// Returns the working space that `step` needs.
-pub fn Strip.new_scratch(self) -> List<Row> { List.filled(@low.size, zeros) }
 
 // Takes a step as if no carry came into either half from beyond the strip. If `grows`, the high
 // half then moves in by a column, behind a new 1. Returns whether the high half carried out.
@@ -51,12 +43,13 @@ pub fn Strip.new_scratch(self) -> List<Row> { List.filled(@low.size, zeros) }
 // So that no lane has to wait for its neighbor, the carry out of its last word is guessed as if
 // that word had no carry in. That's only wrong if one comes in and all sixteen columns add up to 9.
 // Every guess is checked, and if one was wrong this returns none, and the strip is of no use.
-pub simd fn Strip.step(edit self, grows: Bool, edit scratch: [Row]) -> Bool? {
-  require scratch.size == @low.size
+pub simd fn step(edit strip: [Row], grows: Bool, edit scratch: [Row]) -> Bool? {
+  require scratch.size > 0, strip.size == 2 * scratch.size
 
+  height = scratch.size
   var misses = zeros
-  add_to_low(edit @low, @high, edit scratch, edit misses)
-  carry = add_to_high(edit @high, scratch, grows, edit misses)
+  add_to_low(edit strip[..height], strip[height..], edit scratch, edit misses)
+  carry = add_to_high(edit strip[height..], scratch, grows, edit misses)
 
   var any_miss: u64 = 0
   for k in 0..lanes { any_miss |= misses[k] }

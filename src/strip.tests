@@ -10,11 +10,17 @@ fn pair_of(number: Str, index: Int) -> Pair {
   }
 }
 
+fn strip_of(size: Int, pair_at: fn(Int) -> Pair) -> List<Row> {
+  var strip = List.filled(rows_for(size), zeros)
+  fill(edit strip, pair_at)
+  strip
+}
+
 // A strip with every column of a number has no carries from beyond it, so its step is exact.
-fn step_whole(number: Str, grows: Bool) -> (Strip, Bool?) {
-  var strip = Strip.new(number.size / 16, index => pair_of(number, index))
-  var scratch = strip.new_scratch()
-  carried = strip.step(grows, edit scratch)
+fn step_whole(number: Str, grows: Bool) -> (List<Row>, Bool?) {
+  var strip = strip_of(number.size / 16, index => pair_of(number, index))
+  var scratch = List.filled(strip.size / 2, zeros)
+  carried = step(edit strip, grows, edit scratch)
   (strip, carried)
 }
 
@@ -29,7 +35,7 @@ test "a step agrees with schoolbook addition" (rows: Rows, mix: Mix, seed: u64) 
   // Only a carry that crosses a whole word can be missed.
   if carried is none and sum.contains("0".repeat(16)) { return }
   expect carried == grows
-  for index in 0..strip.size() { expect strip.pair(index) == pair_of(sum, index) }
+  for index in 0..lanes * rows { expect get(strip, index) == pair_of(sum, index) }
 }
 
 test "the carry out doesn't depend on whether it was expected" {
@@ -41,14 +47,14 @@ test "the carry out doesn't depend on whether it was expected" {
 test "a carry that passes through the end of a lane is caught, in either half" {
   lane = each(0..lanes)
   is_low = each(false, true)
-  var strip = Strip.new(3 * lanes, _ => Pair { low: 0, high: 0 })
-  var scratch = strip.new_scratch()
+  var strip = strip_of(3 * lanes, _ => Pair { low: 0, high: 0 })
+  var scratch = List.filled(strip.size / 2, zeros)
   carrier = if is_low { Pair { low: 5 << 60, high: 5 } } else { Pair { low: 5, high: 5 << 60 } }
-  strip.set_pair(3 * lane + 1, carrier)
-  strip.set_pair(3 * lane + if is_low { 2 } else { 0 }, Pair {
+  set(edit strip, 3 * lane + 1, carrier)
+  set(edit strip, 3 * lane + if is_low { 2 } else { 0 }, Pair {
     low: 0x9999_9999_9999_9999,
     high: 0,
   })
 
-  expect strip.step(false, edit scratch) is none
+  expect step(edit strip, false, edit scratch) is none
 }
