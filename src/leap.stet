@@ -103,7 +103,8 @@ fn Fold.unfold(edit self, edit words: List<u64>) {
   })
 
   size = digits.ceil_div(digits_per_word)
-  words.grow_to(size, 0)
+  words = []  // Growing the list would copy it and double it, and none of its words is needed.
+  words = List.filled(size, 0)
   cuts = @bounds + @bounds[..sections.size].reversed().map(bound => size - bound)
   parallel.parts(edit words, cuts, (part_number, edit part) => {
     at = min(part_number, 2 * sections.size - 1 - part_number)
