@@ -30,9 +30,9 @@ pub fn Chase.ending(self) -> Ending? {
 // cores only says how to share out the work.
 pub fn Chase.advance(edit self, step_budget: Int, cores: Int = 1) {
   require step_budget > 0, cores > 0
-  tested claim @start == old @start and @limits == old @limits
-  tested claim @steps <= max(old @steps, @limits.steps)
-  tested claim if (old self).ending() is none { @steps > old @steps } else { self == old self }
+  claim @start == old @start and @limits == old @limits
+  claim @steps <= max(old @steps, @limits.steps)
+  claim if (old self).ending() is none { @steps > old @steps } else { self == old self }
 
   var budget = step_budget
   while budget > 0 and @ending() is none {
