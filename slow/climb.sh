@@ -1,6 +1,7 @@
 #!/bin/sh
-# The whole climb from 196 to a million digits, in two legs. It takes about a minute. The step count
-# is the one that John Walker published in 1990, and the checksum is from a digit-by-digit adder in C.
+# The whole climb from 196 to a million digits, in two legs. An optimized build takes 20 s of CPU.
+# The step count is the one that John Walker published in 1990, and the checksum is from a
+# digit-by-digit adder in C.
 set -eu
 
 folder=$(mktemp -d)

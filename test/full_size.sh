@@ -18,7 +18,13 @@ for _ in 1 2 3 4 5 6 7 8 9 10; do cat grown; done > million
 marathon start --from million --steps 3000 > stepped
 expect_checksum stepped '3370432797 1001237'
 
-# 544…4455…555 makes the vector loop give up, since a carry runs through all million digits.
+# How the number is shared among the cores makes no difference.
+for cores in 1 3; do
+  STET_CORES=$cores marathon start --from million --steps 3000 | cmp - stepped
+done
+
+# 544…4455…555 makes a leap and then the vector loop give up, since a carry runs through all
+# million digits.
 repeated() { head -c "$2" /dev/zero | tr '\0' "$1"; }
 { printf 5; repeated 4 499999; repeated 5 500000; } > ripple
 { printf 11; repeated 0 999999; echo; } > expected
