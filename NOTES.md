@@ -17,6 +17,8 @@
 - A limit that's already met takes no steps, and never winds a chase back.
 - A starting number's leading zeros are dropped. In a `--from` file, white space is skipped.
 - An interrupted run prints no number, and ends by the signal that it received.
+- Signals, saves and progress wait for the end of a batch of 256 to 4,096 steps. At a million digits
+  that's some tens of milliseconds.
 - A run saves its checkpoint before its first step, and stops at once if it can't. If a later save
   fails, it warns and carries on. If the last one fails, it still prints its result, and exits with 1.
 - A save leaves the file alone if another run has taken the same chase further, and fails if the file
