@@ -6,9 +6,8 @@
 // columns that a section owns, and after every step it and its outer neighbor both note what they
 // have there. Two sums of one column agree only if their carries in did, so an error can't pass a
 // seam without showing in those notes. One column isn't enough, since the high half may move.
-import arrays
 import ./forecast { Forecast, forecast_growth, forecast_steps }
-import ./row { Row, zeros }
+import ./row { Row, lanes, zeros }
 import ./strip { Pair }
 import ./word { Place, digits_per_word }
 
@@ -71,6 +70,12 @@ inline fn Section.pair(self, rows: [Row], index: Int) -> Pair {
   strip.get(rows[..@row_count], index - @first)
 }
 
+fn Section.pairs<n>(self, rows: [Row], from: Int) -> [Pair; n] {
+  var pairs = [Pair { low: 0, high: 0 }; n]
+  for at in 0..n { pairs[at] = @pair(rows, from + at) }
+  pairs
+}
+
 fn Section.set_pair(self, edit rows: [Row], index: Int, pair: Pair) {
   strip.set(edit rows[..@row_count], index - @first, pair)
 }
@@ -86,9 +91,7 @@ pub inline fn Section.word(self, rows: [Row], digits: Int, index: Int) -> u64 {
 }
 
 // Only the outermost section has the pairs for this.
-pub fn Section.forecast(self, rows: [Row]) -> Forecast {
-  forecast_growth(arrays.filled_by(index => @pair(rows, index)))
-}
+pub fn Section.forecast(self, rows: [Row]) -> Forecast { forecast_growth(@pairs<lanes>(rows, 0)) }
 
 // Brings the margins up to date after a round. This section's report is the one at `at`.
 pub fn Section.take_margins(self, edit rows: [Row], digits: Int, reports: [Report], at: Size) {
@@ -121,8 +124,8 @@ pub fn Section.run(self, edit rows: [Row], digits: Int, growth: [Bool]) -> Repor
     report.inner.seam[step] = @seam_at(rows, @end)
   }
 
-  report.outer.pairs = arrays.filled_by(index => @pair(rows, @start + index))
-  report.inner.pairs = arrays.filled_by(index => @pair(rows, @end - outer_margin + index))
+  report.outer.pairs = @pairs<inner_margin>(rows, @start)
+  report.inner.pairs = @pairs<outer_margin>(rows, @end - outer_margin)
   if @start == 0 { report.forecast = @forecast(rows) }
   report.is_sound = true
   report

@@ -1,7 +1,5 @@
 // Arithmetic on sixteen decimal digits that are packed into one word. Each digit takes four bits
 // and place 0 is the lowest, so a word that's printed in hexadecimal reads as its decimal number.
-import arrays
-
 pub const digits_per_word = 16
 
 pub type Place = Int where 0 <= it < digits_per_word
@@ -24,7 +22,9 @@ pub inline fn is_decimal(word: u64) -> Bool {
 
 // Returns the digits in ASCII, with the highest first.
 pub inline fn characters(word: u64) -> [u8; digits_per_word] {
-  arrays.filled_by(at => '0' + u8(digit(word, 15 - at)))
+  var text = [u8(0); digits_per_word]
+  for at in 0..16 { text[at] = '0' + u8(digit(word, 15 - at)) }
+  text
 }
 
 // Reverses the order of the digits, by reversing the bytes and then swapping each one's nibbles.
