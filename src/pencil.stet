@@ -1,0 +1,107 @@
+// Pencil and paper, a digit at a time: what the proofs take a step to mean. None of it is compiled,
+// and it uses none of the program's code. A number is a list of digits, with the lowest first.
+pub type Digit = u64 where it <= 9
+
+// A number has zeros on both sides of its digits.
+pub spec fn digit_at(number: [Digit], place: Int) -> Digit {
+  if 0 <= place < number.size { number[place] } else { 0 }
+}
+
+// Counts from the number's first digit, so this is `digit_at` of its reversal.
+pub spec fn from_top(number: [Digit], place: Int) -> Digit {
+  digit_at(number, number.size - 1 - place)
+}
+
+// What's carried into a place when `a` is added to the reversal of `b`.
+pub spec fn carry(a: [Digit], b: [Digit], place: Int) -> u64 {
+  decreases place
+  claim result <= 1
+
+  if place <= 0 { return 0 }
+  if digit_at(a, place - 1) + from_top(b, place - 1) + carry(a, b, place - 1) >= 10 { 1 } else { 0 }
+}
+
+// What's written down in that place.
+pub spec fn sum_digit(a: [Digit], b: [Digit], place: Int) -> Digit {
+  (digit_at(a, place) + from_top(b, place) + carry(a, b, place)) % 10
+}
+
+// The number plus its reversal.
+pub spec fn next(number: [Digit]) -> [Digit] {
+  opaque
+
+  claim result.size == number.size + carry(number, number, number.size)
+  claim every place in 0..result.size { result[place] == sum_digit(number, number, place) }
+
+  size = number.size + carry(number, number, number.size)
+  range_list(0, size).map(place => sum_digit(number, number, place))
+}
+
+pub spec fn after_steps(number: [Digit], steps: Int) -> [Digit] {
+  decreases steps
+
+  if steps <= 0 { number } else { next(after_steps(number, steps - 1)) }
+}
+
+pub spec fn is_palindrome(number: [Digit]) -> Bool {
+  every place in 0..number.size { digit_at(number, place) == from_top(number, place) }
+}
+
+// It has digits, and no leading zero unless it's 0.
+pub spec fn is_trimmed(number: [Digit]) -> Bool {
+  number.size == 1 or (number.size > 1 and from_top(number, 0) != 0)
+}
+
+// `sum_digit` is right beyond the ends of the sum too.
+pub proof fn digit_of_next(number: [Digit], place: Int) {
+  claim digit_at(next(number), place) == sum_digit(number, number, place)
+}
+
+pub proof fn next_is_trimmed(number: [Digit]) {
+  require is_trimmed(number)
+  claim is_trimmed(next(number))
+}
+
+pub proof fn steps_add_up(number: [Digit], first: Int, more: Int) {
+  require first >= 0, more >= 0
+  claim after_steps(after_steps(number, first), more) == after_steps(number, first + more)
+}
+
+pub proof fn a_step_adds_at_most_one_digit(number: [Digit], steps: Int) {
+  require steps >= 0
+  claim number.size <= after_steps(number, steps).size <= number.size + steps
+}
+
+// The whole number that the lowest `count` digits stand for.
+spec fn value(number: [Digit], count: Int) -> Int {
+  decreases count
+
+  if count <= 0 { return 0 }
+  value(number, count - 1) + digit_at(number, count - 1) * 10.power(count - 1)
+}
+
+// Checks the definitions above against ordinary arithmetic, which knows nothing of carries.
+pub proof fn next_is_the_sum(number: [Digit]) {
+  claim value(next(number), next(number).size)
+    == value(number, number.size) + value(number.reversed(), number.size)
+
+  low_digits_add_up(number, number.size)
+  digit_of_next(number, number.size)
+}
+
+proof fn low_digits_add_up(number: [Digit], count: Int) {
+  require 0 <= count <= number.size
+  decreases count
+  claim value(next(number), count) + carry(number, number, count) * 10.power(count)
+    == value(number, count) + value(number.reversed(), count)
+
+  if count > 0 {
+    low_digits_add_up(number, count - 1)
+    digit_of_next(number, count - 1)
+    prove digit_at(number.reversed(), count - 1) == from_top(number, count - 1)
+    prove sum_digit(number, number, count - 1) + 10 * carry(number, number, count)
+      == digit_at(number, count - 1)
+        + from_top(number, count - 1)
+        + carry(number, number, count - 1)
+  }
+}
