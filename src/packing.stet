@@ -45,6 +45,13 @@ pub proof fn same_digits(a: u64, b: u64) {
   claim a == b by bits
 }
 
+pub proof fn word_is_a_window(words: [u64], index: Int) {
+  require 0 <= index < words.size, is_decimal(words[index])
+  claim words[index] == window(digits_of(words, 16 * words.size), 16 * index)
+
+  same_digits(words[index], window(digits_of(words, 16 * words.size), 16 * index))
+}
+
 pub proof fn window_outside(number: [Digit], place: Int) {
   require place <= -16 or place >= number.size
   claim window(number, place) == 0
