@@ -2,8 +2,10 @@
 // cores step in rounds, and then it's unfolded again.
 import parallel
 import ./forecast { Forecast, forecast_steps }
+import ./packing { digits_of }
+import ./pencil { after_steps }
 import ./row { Row, zeros }
-import ./section { Report, Section, are_all_right, inner_margin, outer_margin }
+import ./section { Report, Section, Truth, are_all_right, inner_margin, outer_margin }
 import ./word { digits_per_word }
 
 // A shorter number has no room for margins, and is quick enough a step at a time.
@@ -43,7 +45,8 @@ pub fn leap(edit words: List<u64>, digits: Int, steps: Int, cores: Int) -> Bool 
   require cores > 0
 
   room = digits + steps / 2 + digits_per_word  // Numbers gain about 0.414 digits in a step.
-  var fold = Fold.new(words, digits, section_bounds(digits, room, cores))
+  number: Truth = proof_only(digits_of(words, digits))
+  var fold = Fold.new(words, digits, section_bounds(digits, room, cores), number)
   for taken in 0..steps by forecast_steps {
     if not fold.run_round(min(steps - taken, forecast_steps), room) { return false }
   }
@@ -60,17 +63,21 @@ type Fold {
   stride: Size,
   reports: List<Report>,  // from the last round, if there has been one
   forecast: Forecast,
+  number: Truth,
 }
 
-fn Fold.new(words: [u64], digits: Int, take bounds: List<Int>) -> Fold {
+fn Fold.new(words: [u64], digits: Int, take bounds: List<Int>, number: Truth) -> Fold {
   count = bounds.size - 1
   sections = List.filled_by(count, at => Section.new(bounds[at], bounds[at + 1], at == count - 1))
   most_rows = sections.map(section => section.row_count).max() else panic("there's a section")
   stride = most_rows + gap_rows
   var rows = List.filled(count * stride, zeros)
-  parallel.each_index(count, at => sections[at].load(edit rows.chunk(at, stride), words, digits))
+  parallel.each_index(
+    count,
+    at => sections[at].load(edit rows.chunk(at, stride), words, digits, number),
+  )
   forecast = sections[0].forecast(rows)
-  Fold { digits, bounds, sections, rows, stride, reports: [], forecast }
+  Fold { digits, bounds, sections, rows, stride, reports: [], forecast, number }
 }
 
 // Returns false if the fold is of no further use, or would grow to more than `room` digits.
@@ -81,14 +88,19 @@ fn Fold.run_round(edit self, steps: Int, room: Int) -> Bool {
 
   var reports = List.filled(@sections.size, Report {})
   (digits, stride, sections, earlier) = (@digits, @stride, @sections[..], @reports[..])
+  number = @number
   edit rows = @rows[..]
   parallel.each_index(sections.size, at => {
     edit own = rows.chunk(at, stride)
-    if not earlier.is_empty() { sections[at].take_margins(edit own, digits, earlier, at) }
-    reports[at] = sections[at].run(edit own, digits, growth)
+    if not earlier.is_empty() {
+      sections[at].take_margins(edit own, digits, earlier, at, number)
+    }
+
+    reports[at] = sections[at].run(edit own, digits, growth, number)
   })
 
   @digits = grown
+  @number = proof_only(after_steps(number, steps))
   @forecast = reports[0].forecast
   @reports = reports
   are_all_right(@reports)
@@ -97,9 +109,10 @@ fn Fold.run_round(edit self, steps: Int, room: Int) -> Bool {
 // The low words come from each section in turn, and then the high words from each in reverse.
 fn Fold.unfold(edit self, edit words: List<u64>) {
   (digits, stride, sections, reports) = (@digits, @stride, @sections[..], @reports[..])
+  number = @number
   edit rows = @rows[..]
   parallel.each_index(sections.size, at => {
-    sections[at].take_margins(edit rows.chunk(at, stride), digits, reports, at)
+    sections[at].take_margins(edit rows.chunk(at, stride), digits, reports, at, number)
   })
 
   size = digits.ceil_div(digits_per_word)
@@ -110,7 +123,7 @@ fn Fold.unfold(edit self, edit words: List<u64>) {
     at = min(part_number, 2 * sections.size - 1 - part_number)
     own = rows.chunk(at, stride)
     for index in 0..part.size {
-      part[index] = sections[at].word(own, digits, cuts[part_number] + index)
+      part[index] = sections[at].word(own, digits, cuts[part_number] + index, number)
     }
   })
 }

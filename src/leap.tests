@@ -80,9 +80,11 @@ test "a carry that comes through a margin is caught at the seam" {
   expect not checked_leap(with_long_carry(digits, column, count, direction), 1, 2)
 }
 
+fn unknown() -> Truth { proof_only([]) }
+
 fn loaded(section: Section, digits: Str) -> List<Row> {
   var rows = List.filled(section.row_count, zeros)
-  section.load(edit rows, number(digits).words, digits.size)
+  section.load(edit rows, number(digits).words, digits.size, unknown())
   rows
 }
 
@@ -96,7 +98,7 @@ test "a carry that comes through the innermost margin is caught past the middle"
   section = Section.new(0, end / digits_per_word, is_innermost)
   var rows = loaded(section, spoiled)
   growth = section.forecast(rows)
-  expect section.run(edit rows, 32_000, growth[..1]).is_sound == not is_innermost
+  expect section.run(edit rows, 32_000, growth[..1], unknown()).is_sound == not is_innermost
 }
 
 test "a forecast that a long carry spoils is caught" {
@@ -111,8 +113,8 @@ test "a wrong forecast is caught at any step" {
   var growth = outermost.forecast(rows)
   wrong = each(0..8)
   growth[wrong] = not growth[wrong]
-  expect outermost.run(edit rows, digits.size, growth[..wrong]).is_sound
-  expect not outermost.run(edit rows, digits.size, growth[wrong..wrong + 1]).is_sound
+  expect outermost.run(edit rows, digits.size, growth[..wrong], unknown()).is_sound
+  expect not outermost.run(edit rows, digits.size, growth[wrong..wrong + 1], unknown()).is_sound
 }
 
 test "sections cover the number, and none is too narrow" (extra: u32, cores: u8) {

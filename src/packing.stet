@@ -83,6 +83,15 @@ pub proof fn shift_window_down(number: [Digit], place: Int, places: Place) {
   )
 }
 
+pub proof fn palindrome_has_mirrored_windows(number: [Digit], place: Int) {
+  require pencil.is_palindrome(number)
+  claim window(number, place) == word.mirror(window(number, number.size - 16 - place))
+
+  prove every k in 0..16 { digit_at(number, place + k) == from_top(number, place + k) }
+
+  same_digits(window(number, place), word.mirror(window(number, number.size - 16 - place)))
+}
+
 // The word with the sixteen digits from `place` up in the sum of `a` and the reversal of `b`.
 pub spec fn sum_window(a: [Digit], b: [Digit], place: Int) -> u64 {
   opaque

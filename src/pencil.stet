@@ -52,6 +52,11 @@ pub spec fn is_trimmed(number: [Digit]) -> Bool {
   number.size == 1 or (number.size > 1 and from_top(number, 0) != 0)
 }
 
+pub proof fn column_adds_up(a: [Digit], b: [Digit], place: Int) {
+  claim digit_at(a, place) + from_top(b, place) + carry(a, b, place)
+    == sum_digit(a, b, place) + 10 * carry(a, b, place + 1)
+}
+
 // `sum_digit` is right beyond the ends of the sum too.
 pub proof fn digit_of_next(number: [Digit], place: Int) {
   claim digit_at(next(number), place) == sum_digit(number, number, place)

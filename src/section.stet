@@ -6,10 +6,18 @@
 // columns that a section owns, and after every step it and its outer neighbor both note what they
 // have there. Two sums of one column agree only if their carries in did, so an error can't pass a
 // seam without showing in those notes. One column isn't enough, since the high half may move.
+part proofs/section
+
 import ./forecast { Forecast, forecast_growth, forecast_steps }
+import ./packing { are_words_of, window }
+import ./pencil { Digit, after_steps, digit_at, from_top, is_palindrome, next, sum_digit }
 import ./row { Row, lanes, zeros }
-import ./strip { Pair }
-import ./word { Place, digits_per_word }
+import ./seams { gains_digit, has_column, has_columns, moved }
+import ./strip { Pair, are_decimal, high_half, is_step, low_half, pairs_in }
+import ./word { Place, digit, digits_per_word }
+
+// The number that the sections should hold between them. Only proofs read it.
+pub type Truth = ProofOnly<List<Digit>>
 
 // In pairs. Errors cross 45 columns in a round, give or take 6, and this has 96.
 pub const inner_margin = 6
@@ -22,11 +30,15 @@ pub const outer_margin = inner_margin + 7
 // changing places. The strip is kept by the caller, as the first `row_count` of the rows it passes.
 pub type Section {
   first: Size,
-  start: Size,
-  end: Size,
+  pub readonly start: Size,
+  pub readonly end: Size,
   pub readonly row_count: Size,
-  is_innermost: Bool,
+  pub readonly is_innermost: Bool,
 }
+  claim @end - @start >= outer_margin
+  claim @first == if @start == 0 { 0 } else { @start - outer_margin }
+  claim @row_count % 2 == 0
+    and 0 <= @first + lanes * (@row_count / 2) - (@end + inner_margin) < lanes
 
 // What a section has for its neighbor on one side after a round: the four digits of their seam at
 // each step, and the pairs for that neighbor's margin.
@@ -57,32 +69,60 @@ inline fn folded(digits: Int, index: Int, word_at: fn(Int) -> u64) -> Pair {
 
 pub fn Section.new(start: Size, end: Size, is_innermost: Bool) -> Section {
   require end - start >= outer_margin
+  claim result.start == start and result.end == end and result.is_innermost == is_innermost
 
   first = if start == 0 { 0 } else { start - outer_margin }
   Section { first, start, end, row_count: strip.rows_for(end + inner_margin - first), is_innermost }
 }
 
-pub fn Section.load(self, edit rows: [Row], words: [u64], digits: Int) {
+pub fn Section.load(self, edit rows: [Row], words: [u64], digits: Int, number: Truth) {
+  spec is_given = are_words_of(words, number)
+    and digits == number.size
+    and @end + inner_margin + lanes <= words.size
+  claim if is_given { @is_up_to_date(rows, number) }
+
   strip.fill(edit rows[..@row_count], at => folded(digits, @first + at, i => words[i]))
+  prove if is_given {
+    every at in 0..@strip(rows).size { @strip(rows)[at] == pair_of(number, @first + at) }
+  } by {
+    prove every at in 0..@strip(rows).size { @strip(rows)[at] == pair_of(number, @first + at) } by {
+      folding_makes_a_pair(number, @first + at)
+    }
+  }
 }
 
 inline fn Section.pair(self, rows: [Row], index: Int) -> Pair {
+  claim @row_count <= rows.size and 0 <= index - @first < @strip(rows).size
+  claim result == @strip(rows)[index - @first]
+
   strip.get(rows[..@row_count], index - @first)
 }
 
 fn Section.pairs<n>(self, rows: [Row], from: Int) -> [Pair; n] {
+  claim every at in 0..n { @strip(rows).get(from + at - @first) == result[at] }
+
   var pairs = [Pair { low: 0, high: 0 }; n]
   for at in 0..n { pairs[at] = @pair(rows, from + at) }
   pairs
 }
 
 fn Section.set_pair(self, edit rows: [Row], index: Int, pair: Pair) {
+  claim @row_count <= rows.size and 0 <= index - @first < @strip(rows).size
+  claim @strip(rows) == @strip(old rows).with_item_at(index - @first, pair)
+
   strip.set(edit rows[..@row_count], index - @first, pair)
 }
 
 // Returns one of the number's words. It has to lie in this section, or spill into a margin that's
 // up to date.
-pub inline fn Section.word(self, rows: [Row], digits: Int, index: Int) -> u64 {
+pub inline fn Section.word(self, rows: [Row], digits: Int, index: Int, number: Truth) -> u64 {
+  claim if @has_pairs(@strip(rows), number, @first, @end)
+      and digits == number.size
+      and @has_word(digits, index) {
+    result == window(number, 16 * index)
+  }
+
+  proof unfolding_makes_a_word(number, index)
   if index < @end { return @pair(rows, index).low }
 
   opposite = digits.ceil_div(digits_per_word) - 1 - index
@@ -94,16 +134,42 @@ pub inline fn Section.word(self, rows: [Row], digits: Int, index: Int) -> u64 {
 pub fn Section.forecast(self, rows: [Row]) -> Forecast { forecast_growth(@pairs<lanes>(rows, 0)) }
 
 // Brings the margins up to date after a round. This section's report is the one at `at`.
-pub fn Section.take_margins(self, edit rows: [Row], digits: Int, reports: [Report], at: Size) {
+pub fn Section.take_margins(
+  self,
+  edit rows: [Row],
+  digits: Int,
+  reports: [Report],
+  at: Size,
+  number: Truth,
+) {
+  spec is_given = @is_right(old rows, number)
+    and digits == number.size
+    and @has_good_neighbors(reports, at, number)
+  claim if is_given { @is_up_to_date(rows, number) }
+
   if @start > 0 {
-    for index, pair in reports[at - 1].inner.pairs { @set_pair(edit rows, @first + index, pair) }
+    for index, pair in reports[at - 1].inner.pairs {
+      invariant if is_given {
+        @is_right(rows, number) and @has_pairs(@strip(rows), number, @first, @first + index)
+      }
+
+      @set_pair(edit rows, @first + index, pair)
+    }
   }
 
   for index in 0..inner_margin {
+    invariant if is_given {
+      @is_right(rows, number) and @has_pairs(@strip(rows), number, @first, @end + index)
+    }
+
     pair = if @is_innermost {
-      folded(digits, @end + index, i => @word(rows, digits, i))
+      folded(digits, @end + index, i => @word(rows, digits, i, number))
     } else {
       reports[at + 1].outer.pairs[index]
+    }
+
+    prove if is_given { pair == pair_of(number, @end + index) } by {
+      folding_makes_a_pair(number, @end + index)
     }
 
     @set_pair(edit rows, @end + index, pair)
@@ -111,17 +177,49 @@ pub fn Section.take_margins(self, edit rows: [Row], digits: Int, reports: [Repor
 }
 
 // Takes a step for each item of `growth`, from a length of `digits`.
-pub fn Section.run(self, edit rows: [Row], digits: Int, growth: [Bool]) -> Report {
+pub fn Section.run(self, edit rows: [Row], digits: Int, growth: [Bool], number: Truth) -> Report {
   require growth.size <= forecast_steps
+  spec is_given = @is_up_to_date(old rows, number)
+    and digits == number.size
+    and @has_room(digits, digits + gain(growth))
+  claim if is_given and result.is_sound { @is_honest(result, growth, number) }
+  claim if is_given and result.is_sound and @has_good_notes(result, growth, number, growth.size) {
+    @is_right(rows, after_steps(number, growth.size))
+      and @has_right_sides(result, after_steps(number, growth.size))
+  }
 
   var report = Report {}, scratch = List.filled(@row_count / 2, zeros), length = digits
+  spec var good = 0  // the steps before the first whose notes weren't good
+  proof if is_given { @right_pairs_are_ready(@strip(rows), number) }
   for step, grows in growth {
+    invariant not report.is_sound and length == digits + gain(growth[..step])
+    invariant if is_given { @has_noted(report, growth, number, step, good) }
+    invariant if is_given and good == step {
+      @is_ready(@strip(rows), after_steps(number, step))
+        and length == after_steps(number, step).size
+    }
+
+    spec (before, current) = (@strip(rows), after_steps(number, step))
     carried = strip.step(edit rows[..@row_count], grows, edit scratch) else return report
     length += Int(grows)
     if @start == 0 and (carried != grows or @is_mirrored(rows)) { return report }
     if @is_innermost and not @agrees_with_itself(rows, length) { return report }
-    report.outer.seam[step] = @seam_at(rows, @start)
-    report.inner.seam[step] = @seam_at(rows, @end)
+    report.outer.seam[step] = seam_of(@pair(rows, @start))
+    report.inner.seam[step] = seam_of(@pair(rows, @end))
+    prove length <= digits + gain(growth) by {
+      prove growth == growth[..step + 1] + growth[step + 1..]
+    }
+
+    proof if is_given and good == step {
+      @notes_tell_the_truth(before, @strip(rows), current, grows, carried)
+    }
+
+    spec is_good = @is_good(current, grows, report.outer.seam[step], report.inner.seam[step])
+    spec good += if good == step and is_good { 1 } else { 0 }
+  }
+
+  proof if is_given and good == growth.size {
+    @ready_pairs_are_right(@strip(rows), after_steps(number, good))
   }
 
   report.outer.pairs = @pairs<inner_margin>(rows, @start)
@@ -132,6 +230,14 @@ pub fn Section.run(self, edit rows: [Row], digits: Int, growth: [Bool]) -> Repor
 }
 
 pub fn are_all_right(reports: [Report]) -> Bool {
+  claim if result {
+    every at in 0..reports.size { reports[at].is_sound }
+  }
+
+  claim if result {
+    every at in 1..reports.size { reports[at - 1].inner.seam == reports[at].outer.seam }
+  }
+
   for at in 1..reports.size {
     if reports[at - 1].inner.seam != reports[at].outer.seam { return false }
   }
@@ -139,13 +245,19 @@ pub fn are_all_right(reports: [Report]) -> Bool {
   reports.all(report => report.is_sound)
 }
 
-inline fn Section.seam_at(self, rows: [Row], index: Int) -> u16 {
-  pair = @pair(rows, index)
+inline fn seam_of(pair: Pair) -> u16 {
+  claim digit(u64(result), 0) == digit(pair.low, 0)
+    and digit(u64(result), 1) == digit(pair.low, 1) by bits
+  claim digit(u64(result), 2) == digit(pair.high, 14)
+    and digit(u64(result), 3) == digit(pair.high, 15) by bits
+
   u16((pair.high >> 56) << 8 | (pair.low & 0xff))
 }
 
 // The number can't be a palindrome unless this is true.
 inline fn Section.is_mirrored(self, rows: [Row]) -> Bool {
+  claim result or @has_mismatch(@strip(rows))
+
   for index in @start..@end {
     pair = @pair(rows, index)
     if pair.low != word.mirror(pair.high) { return false }
@@ -156,8 +268,13 @@ inline fn Section.is_mirrored(self, rows: [Row]) -> Bool {
 
 // Checks the seam that's past the middle, where the high half's digits are in the low half too.
 inline fn Section.agrees_with_itself(self, rows: [Row], digits: Int) -> Bool {
+  claim if result { @meets_itself(@strip(rows), digits) }
+
   place = digits - 1 - digits_per_word * @end
-  @pair(rows, @end).high >> 56 == (@low_digit(rows, place) << 4) | @low_digit(rows, place - 1)
+  (first, second) = (@low_digit(rows, place), @low_digit(rows, place - 1))
+  high = @pair(rows, @end).high
+  proof second_digit_from_the_top(high, first, second)
+  high >> 56 == (first << 4) | second
 }
 
 inline fn Section.low_digit(self, rows: [Row], place: Size) -> u64 {
