@@ -47,6 +47,11 @@ pub spec fn is_palindrome(number: [Digit]) -> Bool {
   every place in 0..number.size { digit_at(number, place) == from_top(number, place) }
 }
 
+// None of the next `steps` steps makes a palindrome.
+pub spec fn has_no_palindrome(number: [Digit], steps: Int) -> Bool {
+  every step in 1..steps + 1 { not is_palindrome(after_steps(number, step)) }
+}
+
 // It has digits, and no leading zero unless it's 0.
 pub spec fn is_trimmed(number: [Digit]) -> Bool {
   number.size == 1 or (number.size > 1 and from_top(number, 0) != 0)
@@ -70,6 +75,18 @@ pub proof fn next_is_trimmed(number: [Digit]) {
 pub proof fn steps_add_up(number: [Digit], first: Int, more: Int) {
   require first >= 0, more >= 0
   claim after_steps(after_steps(number, first), more) == after_steps(number, first + more)
+}
+
+pub proof fn no_palindrome_in_two_legs(number: [Digit], first: Int, more: Int) {
+  require first >= 0, more >= 0
+  require has_no_palindrome(number, first), has_no_palindrome(after_steps(number, first), more)
+  claim has_no_palindrome(number, first + more)
+
+  prove every step in first + 1..first + more + 1 {
+    not is_palindrome(after_steps(number, step))
+  } by {
+    steps_add_up(number, first, step - first)
+  }
 }
 
 pub proof fn a_step_adds_at_most_one_digit(number: [Digit], steps: Int) {
