@@ -52,6 +52,13 @@ pub spec fn has_no_palindrome(number: [Digit], steps: Int) -> Bool {
   every step in 1..steps + 1 { not is_palindrome(after_steps(number, step)) }
 }
 
+// The text is the number's digits in ASCII, with the highest first, after any leading zeros.
+pub spec fn is_written(number: [Digit], text: [u8]) -> Bool {
+  every at in 0..text.size {
+    Int(text[at]) == '0' + Int(digit_at(number, text.size - 1 - at))
+  }
+}
+
 // It has digits, and no leading zero unless it's 0.
 pub spec fn is_trimmed(number: [Digit]) -> Bool {
   number.size == 1 or (number.size > 1 and from_top(number, 0) != 0)
@@ -70,6 +77,17 @@ pub proof fn digit_of_next(number: [Digit], place: Int) {
 pub proof fn next_is_trimmed(number: [Digit]) {
   require is_trimmed(number)
   claim is_trimmed(next(number))
+}
+
+pub proof fn steps_stay_trimmed(number: [Digit], steps: Int) {
+  require is_trimmed(number), steps >= 0
+  decreases steps
+  claim is_trimmed(after_steps(number, steps))
+
+  if steps > 0 {
+    steps_stay_trimmed(number, steps - 1)
+    next_is_trimmed(after_steps(number, steps - 1))
+  }
 }
 
 pub proof fn steps_add_up(number: [Digit], first: Int, more: Int) {
