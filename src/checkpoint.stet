@@ -1,7 +1,7 @@
 // The checkpoint format: a heading, the chase, and a CRC-32 of both in four little-endian bytes.
 import bytes { Bytes }
 import crc
-import ./chase { Chase, Count, Limits }
+import ./chase { Chase, Count, Limits, a_chase_has_one_end, legs_join_up }
 import ./number { Number }
 
 const heading = "reverse-and-add checkpoint\n"
@@ -59,8 +59,23 @@ pub proof fn a_changed_byte_is_refused(good: [u8], bad: [u8], at: Int, byte: u8)
   if at < end { crc.crc32_shows_change(0, good[..end], at, byte) }
 }
 
-pub proof fn a_chase_reads_back(chase: Chase) {
-  require Number.from_words(chase.start.words) is not none
-  require Number.from_words(chase.number.words) is not none
-  claim decode(encode(chase)) == chase
+pub proof fn a_chase_reads_back(chase: Chase) { claim decode(encode(chase)) == chase }
+
+// A chase that's saved on the way and then resumed ends just as one that's left alone.
+pub proof fn a_resumed_chase_ends_the_same(
+  chase: Chase,
+  saved: Chase,
+  resumed: Chase,
+  unbroken: Chase,
+) {
+  require chase.leads_to(saved), chase.leads_to(unbroken), unbroken.is_over(), resumed.is_over()
+  claim if decode(encode(saved)) is some(loaded) and loaded.leads_to(resumed) {
+    resumed == unbroken
+  }
+
+  a_chase_reads_back(saved)
+  if saved.leads_to(resumed) {
+    legs_join_up(chase, saved, resumed)
+    a_chase_has_one_end(chase, resumed, unbroken)
+  }
 }
