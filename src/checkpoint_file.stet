@@ -17,12 +17,41 @@ pub fn load(path: Path) -> Chase {
 
 // Another run may have written the file since this one read it, so look before replacing it.
 pub fn save(path: Path, chase: Chase) {
-  io.update(path, contents => {
-    if contents is some(file) and checkpoint.decode(file) is some(saved) {
-      if saved.start != chase.start { fail error.other("{path} now holds a different chase") }
-      if saved.steps > chase.steps { return copy file }
-    }
+  claim never uses files except [io.update]
 
-    checkpoint.encode(chase)
+  io.update(path, contents => {
+    replacement(contents, chase) else fail error.other("{path} now holds a different chase")
   })
+}
+
+// Returns what the file should hold once the chase is saved, or none if it has another chase.
+fn replacement(contents: [u8]?, chase: Chase) -> List<u8>? {
+  // What's written can be resumed, and loses neither this run's steps nor the file's.
+  claim if result is some(file) {
+    checkpoint.decode(file) is some(kept)
+      and kept.start == chase.start
+      and kept.steps >= chase.steps
+  }
+
+  claim if result is some(file)
+      and contents is some(earlier)
+      and checkpoint.decode(earlier) is some(saved) {
+    checkpoint.decode(file) is some(kept)
+      and kept.start == saved.start
+      and kept.steps >= saved.steps
+  }
+
+  claim if result is none {
+    contents is some(earlier)
+      and checkpoint.decode(earlier) is some(saved)
+      and saved.start != chase.start
+  }
+
+  if contents is some(file) and checkpoint.decode(file) is some(saved) {
+    if saved.start != chase.start { return none }
+    if saved.steps > chase.steps { return copy file }
+  }
+
+  proof checkpoint.a_chase_reads_back(chase)
+  checkpoint.encode(chase)
 }

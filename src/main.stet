@@ -4,11 +4,14 @@ import error
 import io
 import sockets
 import unix
-import ./chase { Chase, Count, Limits }
+import ./chase { Chase, Count, Limits, legs_join_up }
 import ./checkpoint_file
 import ./number { Number }
 import ./progress
 import ./report
+
+// No file is written but by these two, which don't replace saved progress.
+claim never uses files except [files.read, checkpoint_file.create, checkpoint_file.save]
 
 const marathon_digits = 1_000_000
 
@@ -101,9 +104,16 @@ fn Session.try_to_save(edit self) -> Bool {
 
 // Advances the chase until it's over, or until a signal comes, which is returned.
 fn Session.keep_going(edit self, signals: sockets.SignalQueue) -> unix.SignalKind? {
+  claim (old @chase).leads_to(@chase)
+  claim (result is none) == @chase.is_over()
+
   var last_saved = Clock.monotonic()
   loop {
+    invariant (old @chase).leads_to(@chase)
+
+    spec earlier = @chase
     @chase.advance(batch_steps(@chase.number), cores.count())
+    proof legs_join_up(old @chase, earlier, @chase)
     if @chase.ending() is not none { return none }
     if signals.next(wait: 0s) is some(signal) { return signal }
 
@@ -118,6 +128,12 @@ fn Session.keep_going(edit self, signals: sockets.SignalQueue) -> unix.SignalKin
 
 // Returns the exit code.
 fn run_chase(take chase: Chase, checkpoint: Path?, run: Run) -> u8 {
+  claim before checkpoint_file.save(_, saved) { chase.leads_to(saved) }
+  claim before report.conclusion(last) { chase.leads_to(last) }
+  claim before print_number(number) {
+    any report.conclusion(last) returned _ { last.is_over() and last.number == number }
+  }
+
   display = progress.Display.new(chase, run.quiet)
   var session = Session { chase, checkpoint, save_every: run.save_every, display }
 
