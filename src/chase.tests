@@ -1,4 +1,4 @@
-import ./samples { Mix, random_digits }
+import ./samples { Mix, late_long_carry, late_palindrome, random_digits }
 import ./schoolbook
 
 fn chase_to_end(start: Str, limits: Limits, step_budget: Int = 1000) -> Chase {
@@ -81,6 +81,15 @@ test "a long number stops at a palindrome that comes in the middle of a leap" {
   start = "1{gap}19{gap}1"
   expect chase_to_end(start, Limits { steps: 100 }).steps == 2
   expect_plain_ending(start, Limits { steps: 100 })
+}
+
+test "a long number stops at a palindrome that comes in a leap's second round" {
+  expect chase_to_end(late_palindrome(), Limits {}).steps == 261
+  expect_plain_ending(late_palindrome(), Limits {})
+}
+
+test "a chase goes on past a leap that gave up in its second round" {
+  expect_plain_ending(late_long_carry(), Limits { steps: 1200 })
 }
 
 type Length = Int where 2000 <= it <= 14_000

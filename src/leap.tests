@@ -1,6 +1,6 @@
 import ./number { Number }
 import ./row { lanes }
-import ./samples { Mix, random_digits }
+import ./samples { Mix, late_long_carry, late_palindrome, random_digits }
 
 fn number(text: Str) -> Number { Number.parse(text) else panic("not a number") }
 
@@ -34,6 +34,43 @@ type Length = Int where min_digits <= it <= 3 * min_digits
 
 test "generated numbers leap to where single steps go" (size: Length, mix: Mix, seed: u64) {
   _ = checked_leap(random_digits(size, mix.digits, seed), 1 + Int(seed % 128))
+}
+
+type Cores = Int where 1 <= it <= 9
+type RoundsLength = Int where 3 * 16 * forecast_steps <= it <= 4 * 16 * forecast_steps
+
+test "generated numbers leap for several rounds" (
+  size: RoundsLength,
+  mix: Mix,
+  seed: u64,
+  cores: Cores,
+) {
+  steps = forecast_steps + 1 + Int(seed % u64(longest_leap(size) - forecast_steps))
+  _ = checked_leap(random_digits(size, mix.digits, seed), steps, cores)
+}
+
+// No claim rules out a panic, and the likeliest is an index at the edge of a section.
+test "an ordinary number leaps, however it's cut into sections" {
+  cores = each(1, 2, 3, 7, 64)
+  digits = random_digits(120_000, "0123456789", 1)
+  for size in min_digits..digits.size by 2953 { expect checked_leap(digits[..size], 2, cores) }
+}
+
+test "a leap gives up in a later round, at the step that it can't take and no sooner" {
+  (start, step) = each((late_palindrome(), 261), (late_long_carry(), 279))
+  cores = each(1, 2, 4)
+  expect checked_leap(start, step - 1, cores)
+  expect not checked_leap(start, step, cores)
+  expect not checked_leap(start, longest_leap(start.size), cores)
+}
+
+test "a fold gives up before it outgrows its room" {
+  digits = random_digits(14_000, "0123456789", 1)
+  room = digits.size + 150  // A round gains about 106 digits.
+  bounds = section_bounds(digits.size, room, 2)
+  var fold = Fold.new(number(digits).words, digits.size, bounds, unknown())
+  expect fold.run_round(forecast_steps, room, unknown())
+  expect not fold.run_round(forecast_steps, room, unknown())
 }
 
 type Direction = inward | outward

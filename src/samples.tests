@@ -15,3 +15,9 @@ pub fn random_digits(size: Int, choices: Str, seed: u64) -> Text {
   while text.size < size { text.push(choices[rng.below(choices.size)]) }
   text
 }
+
+// This makes its first palindrome at step 261, as each of its two ends would alone.
+pub fn late_palindrome() -> Text { "1186060307891929990{"0".repeat(9000)}1186060307891929990" }
+
+// This is ordinary until step 279, when a carry runs through nearly all of it. A search found it.
+pub fn late_long_carry() -> Text { "10004589".repeat(1625) }

@@ -29,3 +29,14 @@ repeated() { head -c "$2" /dev/zero | tr '\0' "$1"; }
 { printf 5; repeated 4 499999; repeated 5 500000; } > ripple
 { printf 11; repeated 0 999999; echo; } > expected
 marathon start --from ripple --steps 1 | cmp - expected
+
+# Each of these makes a leap give up in its second round: a palindrome at step 261, and a carry
+# through nearly every digit at step 279. The checksums are from Python's integers.
+{ printf 1186060307891929990; repeated 0 9000; printf 1186060307891929990; } > late
+marathon start --from late > palindrome 2> log
+grep -F 'after 261 steps' log
+expect_checksum palindrome '1117003611 9139'
+
+repeated x 1625 | sed 's/x/10004589/g' > periodic
+marathon start --from periodic --steps 1200 > stepped
+expect_checksum stepped '1841638754 13491'
