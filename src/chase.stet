@@ -67,7 +67,6 @@ pub fn Chase.advance(edit self, step_budget: Int, cores: Int = 1) {
   var budget = step_budget
   while budget > 0 and @ending() is none {
     invariant (old self).leads_to(self) and 0 <= budget == step_budget - (@steps - old @steps)
-    invariant @number.digits().size <= max((old self).number.digits().size, @limits.digits)
 
     spec before = self
 
@@ -79,6 +78,7 @@ pub fn Chase.advance(edit self, step_budget: Int, cores: Int = 1) {
     prove every step in 0..taken + 1 {
       after_steps(before.number.digits(), step).size <= before.number.digits().size + step
     } by {
+      // This is what `allowed` relies on.
       pencil.a_step_adds_at_most_one_digit(before.number.digits(), step)
     }
 
@@ -103,7 +103,4 @@ pub proof fn legs_join_up(first: Chase, middle: Chase, last: Chase) {
 pub proof fn a_chase_has_one_end(chase: Chase, end: Chase, other_end: Chase) {
   require chase.leads_to(end), end.is_over(), chase.leads_to(other_end), other_end.is_over()
   claim end == other_end
-
-  prove end.steps == other_end.steps
-  prove end.number.words == other_end.number.words
 }

@@ -73,6 +73,7 @@ pub proof fn a_resumed_chase_ends_the_same(
     resumed == unbroken
   }
 
+  // The two legs are one chase, and a chase has only one end.
   a_chase_reads_back(saved)
   if saved.leads_to(resumed) {
     legs_join_up(chase, saved, resumed)

@@ -40,7 +40,6 @@ fn section_bounds(digits: Int, room: Int, cores: Int) -> List<Int> {
   // The innermost section has to own the mirror image of its margin, from the first step on.
   narrowest = max((room - digits).ceil_div(digits_per_word) + inner_margin + 3, min_section_size)
   count = min(pairs.ceil_div(max_section_size).round_up(cores), max(pairs / narrowest, 1))
-  prove count == 1 or count * narrowest <= pairs
   proof even_cuts(pairs, count, if count == 1 { outer_margin } else { narrowest })
   List.filled_by(count + 1, at => at * pairs / count)
 }

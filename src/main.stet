@@ -109,8 +109,6 @@ fn Session.keep_going(edit self, signals: sockets.SignalQueue) -> unix.SignalKin
 
   var last_saved = Clock.monotonic()
   loop {
-    invariant (old @chase).leads_to(@chase)
-
     spec earlier = @chase
     @chase.advance(batch_steps(@chase.number), cores.count())
     proof legs_join_up(old @chase, earlier, @chase)

@@ -43,7 +43,6 @@ pub fn Number.parse(text: [u8]) -> Number? {
   var words = List.filled(digits.size.ceil_div(digits_per_word), u64(0))
   spec number = digits.reversed().map(byte => Digit(min(max(Int(byte) - 48, 0), 9)))
   for index, byte in digits {
-    invariant words.size == digits.size.ceil_div(16)
     invariant every at in 0..words.size {
       every k in 0..16 {
         digit(words[at], k)
@@ -119,7 +118,6 @@ pub fn Number.is_palindrome(self) -> Bool {
     if @words[index] != reversal.reversed_word(@words, padding, index) { return false }
   }
 
-  proof half_is_enough(@digits(), 16 * @words.size.ceil_div(2))
   true
 }
 
@@ -132,7 +130,6 @@ pub fn Number.reverse_and_add(edit self, edit scratch: List<u64>) {
   scratch.grow_to(@words.size, 0)
   carry = reversal.add_reversal(@words, @padding(), edit scratch)
   if carry == 1 { scratch.push(1) }
-  proof pencil.next_is_trimmed(@digits())
   proof words_decide_the_digits(scratch, next(@digits()))
   swap(edit @words, edit scratch)
 }
@@ -156,6 +153,7 @@ pub fn Number.advance(edit self, max_steps: Int, cores: Int) -> Int {
   // After a leap has failed, its steps are all taken singly, so the time that it lost stays small.
   var scratch = List<u64>(), taken = 0
   loop {
+    // This is why it's enough to look for a palindrome after each step but the last.
     invariant 0 <= taken < max_steps
       and @digits() == after_steps(start, taken)
       and has_no_palindrome(start, taken)

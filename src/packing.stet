@@ -55,12 +55,6 @@ pub proof fn word_is_a_window(words: [u64], index: Int) {
 pub proof fn window_outside(number: [Digit], place: Int) {
   require place <= -16 or place >= number.size
   claim window(number, place) == 0
-
-  same_digits(window(number, place), 0)
-}
-
-pub proof fn window_is_decimal(number: [Digit], place: Int) {
-  claim is_decimal(window(number, place))
 }
 
 pub proof fn shift_window_up(number: [Digit], place: Int, places: Place) {
@@ -87,8 +81,6 @@ pub proof fn palindrome_has_mirrored_windows(number: [Digit], place: Int) {
   require pencil.is_palindrome(number)
   claim window(number, place) == word.mirror(window(number, number.size - 16 - place))
 
-  prove every k in 0..16 { digit_at(number, place + k) == from_top(number, place + k) }
-
   same_digits(window(number, place), word.mirror(window(number, number.size - 16 - place)))
 }
 
@@ -106,11 +98,7 @@ pub proof fn window_of_next(number: [Digit], place: Int) {
 
   prove every k in 0..16 {
     digit_at(next(number), place + k) == sum_digit(number, number, place + k)
-  } by {
-    pencil.digit_of_next(number, place + k)
   }
-
-  same_digits(window(next(number), place), sum_window(number, number, place))
 }
 
 pub proof fn add_windows(a: [Digit], b: [Digit], place: Int) {
@@ -123,7 +111,6 @@ pub proof fn add_windows(a: [Digit], b: [Digit], place: Int) {
   prove every k in 0..16 { digit(y, k) == from_top(b, place + k) }
   columns_add_up(x, y, carry(a, b, place))
   prove every k in 0..17 { carry_seen(x, y, sum, k) == carry(a, b, place + k) }
-  prove every k in 0..16 { digit(sum.word, k) == sum_digit(a, b, place + k) }
   same_digits(sum.word, sum_window(a, b, place))
 }
 

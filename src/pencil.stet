@@ -64,19 +64,9 @@ pub spec fn is_trimmed(number: [Digit]) -> Bool {
   number.size == 1 or (number.size > 1 and from_top(number, 0) != 0)
 }
 
-pub proof fn column_adds_up(a: [Digit], b: [Digit], place: Int) {
-  claim digit_at(a, place) + from_top(b, place) + carry(a, b, place)
-    == sum_digit(a, b, place) + 10 * carry(a, b, place + 1)
-}
-
 // `sum_digit` is right beyond the ends of the sum too.
 pub proof fn digit_of_next(number: [Digit], place: Int) {
   claim digit_at(next(number), place) == sum_digit(number, number, place)
-}
-
-pub proof fn next_is_trimmed(number: [Digit]) {
-  require is_trimmed(number)
-  claim is_trimmed(next(number))
 }
 
 pub proof fn steps_stay_trimmed(number: [Digit], steps: Int) {
@@ -84,10 +74,7 @@ pub proof fn steps_stay_trimmed(number: [Digit], steps: Int) {
   decreases steps
   claim is_trimmed(after_steps(number, steps))
 
-  if steps > 0 {
-    steps_stay_trimmed(number, steps - 1)
-    next_is_trimmed(after_steps(number, steps - 1))
-  }
+  if steps > 0 { steps_stay_trimmed(number, steps - 1) }
 }
 
 pub proof fn steps_add_up(number: [Digit], first: Int, more: Int) {
@@ -126,7 +113,6 @@ pub proof fn next_is_the_sum(number: [Digit]) {
     == value(number, number.size) + value(number.reversed(), number.size)
 
   low_digits_add_up(number, number.size)
-  digit_of_next(number, number.size)
 }
 
 proof fn low_digits_add_up(number: [Digit], count: Int) {
@@ -139,9 +125,5 @@ proof fn low_digits_add_up(number: [Digit], count: Int) {
     low_digits_add_up(number, count - 1)
     digit_of_next(number, count - 1)
     prove digit_at(number.reversed(), count - 1) == from_top(number, count - 1)
-    prove sum_digit(number, number, count - 1) + 10 * carry(number, number, count)
-      == digit_at(number, count - 1)
-        + from_top(number, count - 1)
-        + carry(number, number, count - 1)
   }
 }

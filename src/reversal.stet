@@ -101,7 +101,6 @@ simd fn add_rows(words: [u64], padding: Place, edit sum: [u64]) -> Carry? {
     }
 
     for k in 0..lanes {
-      invariant every j in k..lanes { row[j] == words[at + j] and misses[j] == missed_before[j] }
       invariant every j in 0..k {
         right = word.add(words[at + j], reversed[j], carries_in[j])
         row[j] == right.word

@@ -23,13 +23,7 @@ pub inline fn mirror(words: Row) -> Row {
   }
 
   spec swapped = bytes
-  for k in 0..8 * lanes {
-    invariant every j in 0..8 * lanes {
-      bytes[j] == if j < k { swapped[j].rotate_left(4) } else { swapped[j] }
-    }
-
-    bytes[k] = bytes[k].rotate_left(4)
-  }
+  for k in 0..8 * lanes { bytes[k] = bytes[k].rotate_left(4) }
 
   prove every k in 0..lanes { bytes.load_le64(8 * k) == word.mirror(words[k]) } by {
     rotated_bytes_are_the_mirror(words[k], swapped, bytes, 8 * k)

@@ -54,11 +54,8 @@ pub proof fn low_half_stays_right(
   claim carry(low, high, column - offset) == carry(number, number, column)
   claim sum_digit(low, high, column - offset) == sum_digit(number, number, column)
 
-  prove has_column(low, high, offset, number, column)
-
   if column > from {
     low_half_stays_right(low, high, offset, number, from, to, column - 1)
-    prove has_column(low, high, offset, number, column - 1)
   }
 }
 
@@ -80,14 +77,9 @@ proof fn high_sum_stays_right(
   claim carry(high, low, high.size - (column - offset))
     == carry(number, number, number.size - column)
 
-  prove has_column(low, high, offset, number, column)
-
   if column < known {
     high_sum_stays_right(low, high, offset, number, from, to, known, column + 1)
   }
-
-  pencil.column_adds_up(high, low, high.size - 1 - (column - offset))
-  pencil.column_adds_up(number, number, number.size - 1 - column)
 }
 
 // If the half has moved, its first column has come from outside, unless nothing lies there.
@@ -124,7 +116,4 @@ pub proof fn column_of_next(number: [Digit], column: Int) {
   require column >= 0
   claim digit_at(next(number), column) == sum_digit(number, number, column)
   claim from_top(next(number), column) == moved(number, number, gains_digit(number), column)
-
-  pencil.digit_of_next(number, column)
-  pencil.digit_of_next(number, next(number).size - 1 - column)
 }

@@ -206,9 +206,6 @@ pub fn Section.run(self, edit rows: [Row], digits: Int, growth: [Bool], number: 
     if @is_innermost and not @agrees_with_itself(rows, length) { return report }
     report.outer.seam[step] = seam_of(@pair(rows, @start))
     report.inner.seam[step] = seam_of(@pair(rows, @end))
-    prove length <= digits + gain(growth) by {
-      prove growth == growth[..step + 1] + growth[step + 1..]
-    }
 
     proof if is_given and good == step {
       @notes_tell_the_truth(before, @strip(rows), current, grows, carried)
@@ -271,10 +268,7 @@ inline fn Section.agrees_with_itself(self, rows: [Row], digits: Int) -> Bool {
   claim if result { @meets_itself(@strip(rows), digits) }
 
   place = digits - 1 - digits_per_word * @end
-  (first, second) = (@low_digit(rows, place), @low_digit(rows, place - 1))
-  high = @pair(rows, @end).high
-  proof second_digit_from_the_top(high, first, second)
-  high >> 56 == (first << 4) | second
+  @pair(rows, @end).high >> 56 == (@low_digit(rows, place) << 4) | @low_digit(rows, place - 1)
 }
 
 inline fn Section.low_digit(self, rows: [Row], place: Size) -> u64 {

@@ -79,8 +79,6 @@ pub inline fn fill(edit strip: [Row], pair_at: fn(Int) -> Pair) {
         every j in 0..height { pair_in(strip, k, j) == pair_at(k * height + j) }
       }
 
-      invariant every j in 0..at { pair_in(strip, lane, j) == pair_at(lane * height + j) }
-
       pair = pair_at(lane * height + at)
       (strip[at][lane], strip[height + at][lane]) = (pair.low + sixes, pair.high)
     }
@@ -88,9 +86,7 @@ pub inline fn fill(edit strip: [Row], pair_at: fn(Int) -> Pair) {
 }
 
 pub inline fn get(strip: [Row], index: Size) -> Pair {
-  claim index < pairs_in(strip).size and result == pairs_in(strip)[index] by {
-    unfold pairs_in(strip)
-  }
+  claim index < pairs_in(strip).size and result == pairs_in(strip)[index]
 
   height = strip.size / 2
   (at, lane) = (index % height, index / height)
@@ -104,13 +100,6 @@ pub fn set(edit strip: [Row], index: Size, pair: Pair) {
   height = strip.size / 2
   (at, lane) = (index % height, index / height)
   (strip[at][lane], strip[height + at][lane]) = (pair.low + sixes, pair.high)
-  prove every other in 0..lanes * height {
-    pairs_in(strip)[other] == if other == index { pair } else { pairs_in(old strip)[other] }
-  } by {
-    where_a_pair_is(strip, other)
-    where_a_pair_is(old strip, other)
-    where_a_pair_is(strip, index)
-  }
 }
 
 // Takes a step as if no carry came into either half from beyond the strip. If `grows`, the high
@@ -128,7 +117,6 @@ pub simd fn step(edit strip: [Row], grows: Bool, edit scratch: [Row]) -> Bool? {
   height = scratch.size
   var misses = zeros
   add_to_low(edit strip[..height], strip[height..], edit scratch, edit misses)
-  spec halfway = strip
   carry_out = add_to_high(edit strip[height..], scratch, grows, edit misses)
 
   var any_miss: u64 = 0
@@ -141,7 +129,6 @@ pub simd fn step(edit strip: [Row], grows: Bool, edit scratch: [Row]) -> Bool? {
   }
 
   if any_miss != 0 { return none }
-  prove strip[..height] == halfway[..height] and halfway[height..] == (old strip)[height..]
   proof if are_decimal(pairs_in(old strip)) { lanes_make_a_step(old strip, strip, scratch, grows) }
   carry_out == 1
 }
@@ -157,11 +144,6 @@ inline fn add_to_low(edit low: [Row], high: [Row], edit mirrored: [Row], edit mi
   var carries = row.from_previous_lane(guesses, 0)
   spec first = carries
   for at in 0..low.size {
-    invariant every j in at..low.size { low[j] == (old low)[j] }
-    invariant every j in 0..at {
-      every k in 0..lanes { mirrored[j][k] == word.mirror((old low)[j][k]) }
-    }
-
     invariant every k in 0..lanes {
       if first[k] == inward(old low, high, k, 0) { carries[k] == inward(old low, high, k, at) }
     }
@@ -200,7 +182,6 @@ inline fn add_to_high(edit high: [Row], mirrored: [Row], grows: Bool, edit misse
     innermost = row.add(high[last], mirrored[last], edit carries, :plain)
     var below = innermost
     for at in reverse 0..last {
-      invariant every j in 0..at { high[j] == before[j] }
       invariant every k in 0..lanes {
         if first[k] == outward(before, mirrored, k, high.size) {
           carries[k] == outward(before, mirrored, k, at)
@@ -224,7 +205,6 @@ inline fn add_to_high(edit high: [Row], mirrored: [Row], grows: Bool, edit misse
     high[0] = row.shift_down(below, row.from_previous_lane(innermost, 1))
   } else {
     for at in reverse 0..high.size {
-      invariant every j in 0..at { high[j] == before[j] }
       invariant every k in 0..lanes {
         if first[k] == outward(before, mirrored, k, high.size) {
           carries[k] == outward(before, mirrored, k, at)
@@ -256,13 +236,5 @@ inline fn note_misses(edit misses: Row, carries: Row, guesses: Row) {
     has_none(old misses) and every k in 0..lanes { carries[k] == guesses[k] }
   }
 
-  for k in 0..lanes {
-    invariant every j in k..lanes { misses[j] == (old misses)[j] }
-    invariant every j in 0..k {
-      if misses[j] == 0 { (old misses)[j] == 0 and carries[j] == guesses[j] }
-    }
-
-    proof packing.miss_shows(misses[k], carries[k], guesses[k])
-    misses[k] |= carries[k] ^ guesses[k]
-  }
+  for k in 0..lanes { misses[k] |= carries[k] ^ guesses[k] }
 }

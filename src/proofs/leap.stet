@@ -18,13 +18,6 @@ proof fn even_cuts(pairs: Int, count: Int, narrowest: Int) {
   claim every at in 1..count + 1 {
     at * pairs / count - (at - 1) * pairs / count >= narrowest and at * pairs / count <= pairs
   }
-
-  prove every at in 1..count + 1 {
-    at * pairs / count - (at - 1) * pairs / count >= narrowest and at * pairs / count <= pairs
-  } by {
-    prove at * pairs >= ((at - 1) * pairs / count + narrowest) * count
-    prove at * pairs <= count * pairs
-  }
 }
 
 // One section's rows.
@@ -44,16 +37,6 @@ proof fn other_parts_stay(before: [Row], after: [Row], stride: Int, at: Int) {
 
   claim every k: Int {
     if k != at { part_of(after, stride, k) == part_of(before, stride, k) }
-  }
-
-  prove every k: Int {
-    if k != at { part_of(after, stride, k) == part_of(before, stride, k) }
-  } by {
-    if k < at {
-      prove k * stride + stride <= at * stride
-    } else {
-      prove k * stride >= at * stride + stride
-    }
   }
 }
 
@@ -90,16 +73,6 @@ proof fn neighbors_are_good(fold: Fold, number: [Digit], room: Int, at: Int) {
   claim fold.sections[at].has_room(fold.digits, room)
   claim if fold.reports.size > 0 {
     fold.sections[at].has_good_neighbors(fold.reports, at, number)
-  }
-
-  if fold.reports.size > 0 {
-    if at > 0 {
-      prove fold.sections[at - 1].has_right_sides(fold.reports[at - 1], number)
-    }
-
-    if at + 1 < fold.sections.size {
-      prove fold.sections[at + 1].has_right_sides(fold.reports[at + 1], number)
-    }
   }
 }
 
@@ -144,10 +117,7 @@ proof fn truth_goes_inward(
   decreases at
   claim at == 0 or section.has_right_low(notes[at], number, sections[at].start)
 
-  if at > 0 {
-    truth_goes_inward(sections, notes, number, grows, at - 1)
-    unfold sections[at - 1].vouches(number, grows, notes[at - 1], notes[at])
-  }
+  if at > 0 { truth_goes_inward(sections, notes, number, grows, at - 1) }
 }
 
 proof fn truth_goes_outward(
@@ -165,7 +135,6 @@ proof fn truth_goes_outward(
 
   truth_goes_inward(sections, notes, number, grows, at)
   if at < sections.size - 1 { truth_goes_outward(sections, notes, number, grows, at + 1) }
-  unfold sections[at].vouches(number, grows, notes[at], notes[at + 1])
 }
 
 proof fn the_step_is_good(
@@ -183,9 +152,6 @@ proof fn the_step_is_good(
   truth_goes_inward(sections, notes, number, grows, at)
   truth_goes_outward(sections, notes, number, grows, at)
   truth_goes_outward(sections, notes, number, grows, 0)
-  if at > 0 { truth_goes_outward(sections, notes, number, grows, at - 1) }
-  unfold sections[0].vouches(number, grows, notes[0], notes[1])
-  unfold sections[at].is_good(number, grows, notes[at], notes[at + 1])
 }
 
 proof fn the_round_is_right(
@@ -213,11 +179,6 @@ proof fn the_round_is_right(
       notes[at] == reports[at].outer.seam[step] and notes[at + 1] == reports[at].inner.seam[step]
     }
 
-    prove every at in 0..sections.size {
-      sections[at].vouches(current, grows, notes[at], notes[at + 1])
-    }
-
-    the_step_is_good(sections, notes, current, grows, 0)
     prove every at in 0..sections.size {
       sections[at].has_good_notes(reports[at], growth, number, steps)
     } by {

@@ -40,9 +40,7 @@ proof fn words_decide_the_digits(words: [u64], number: [Digit]) {
   prove digit(top, count - 1) == pencil.from_top(number, 0)
   prove every k in count..16 { digit(top, k) == 0 }
   prove top_digits(top) == count
-  prove every place in 0..number.size { digits_in(words)[place] == number[place] } by {
-    prove digit(window(number, 16 * (place / 16)), place % 16) == number[place]
-  }
+  prove every place in 0..number.size { digits_in(words)[place] == number[place] }
 }
 
 proof fn writing_a_digit(packed: u64, place: Place, value: u64) {
@@ -67,24 +65,4 @@ proof fn word_is_mirrored(words: [u64], padding: Place, number: [Digit], index: 
 
   reversal.reversed_word_is_a_window(words, padding, number, index)
   if pencil.is_palindrome(number) { packing.palindrome_has_mirrored_windows(number, 16 * index) }
-  if is_same {
-    prove every place in 16 * index..16 * index + 16 {
-      digit_at(number, place) == pencil.from_top(number, place)
-    } by {
-      prove digit(words[index], place - 16 * index) == digit_at(number, place)
-    }
-  }
-}
-
-proof fn half_is_enough(number: [Digit], count: Int) {
-  require 2 * count >= number.size,
-    every place in 0..count { digit_at(number, place) == pencil.from_top(number, place) }
-  claim pencil.is_palindrome(number)
-
-  prove every place in count..number.size {
-    digit_at(number, place) == pencil.from_top(number, place)
-  } by {
-    prove digit_at(number, number.size - 1 - place)
-      == pencil.from_top(number, number.size - 1 - place)
-  }
 }

@@ -58,7 +58,6 @@ proof fn sum_is_next(words: [u64], padding: Place, number: [Digit]) {
   prove every index in 0..words.size {
     word_sum(words, padding, index).word == window(next(number), 16 * index)
   } by {
-    reversed_word_is_a_window(words, padding, number, index)
     packing.add_windows(number, number, 16 * index)
     packing.window_of_next(number, 16 * index)
   }

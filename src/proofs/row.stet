@@ -25,7 +25,6 @@ pub proof fn lanes_add_as_words_do(low: u64, high: u64, carry: word.Carry) {
     == (outward.word, outward.carry)
 
   mirror_keeps_bias(low)
-  mirror_keeps_bias(high)
   lane_adds(low, word.mirror(high), carry)
   lane_adds(high, word.mirror(low), carry)
 }

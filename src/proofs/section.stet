@@ -184,12 +184,6 @@ spec fn Section.meets_itself(self, pairs: [Pair], digits: Int) -> Bool {
     and digit(pairs[@end - @first].high, 14) == digit(pairs[place / 16 - @first].low, place % 16)
 }
 
-proof fn second_digit_from_the_top(packed: u64, first: u64, second: u64) {
-  claim if first < 16 and second < 16 and packed >> 56 == (first <<% 4) | second {
-    digit(packed, 14) == second
-  } by bits
-}
-
 proof fn folding_makes_a_pair(number: [Digit], index: Int) {
   spec opposite = number.size.ceil_div(16) - 1 - index
   claim word.shift_up(
@@ -218,8 +212,6 @@ proof fn column_in_pairs(pairs: [Pair], at: Int, k: Place) {
   require are_decimal(pairs), 0 <= at < pairs.size
   claim digit_at(low_half(pairs), 16 * at + k) == digit(pairs[at].low, k)
   claim from_top(high_half(pairs), 16 * at + k) == digit(pairs[at].high, 15 - k)
-
-  strip.pair_is_two_windows(pairs, at)
 }
 
 proof fn column_in_number(number: [Digit], index: Int, k: Place) {
@@ -234,12 +226,7 @@ proof fn Section.right_pairs_are_ready(self, pairs: [Pair], number: [Digit]) {
 
   prove every column in 16 * @start..16 * @end + 2 {
     has_column(low_half(pairs), high_half(pairs), 16 * @first, number, column)
-  } by {
-    column_in_pairs(pairs, column / 16 - @first, column % 16)
-    column_in_number(number, column / 16, column % 16)
   }
-
-  unfold @is_ready(pairs, number)
 }
 
 proof fn Section.ready_pairs_are_right(self, pairs: [Pair], number: [Digit]) {
@@ -254,25 +241,11 @@ proof fn Section.ready_pairs_are_right(self, pairs: [Pair], number: [Digit]) {
     prove every k in 0..16 { digit(pairs[at].low, k) == digit(truth.low, k) } by {
       column_in_pairs(pairs, at, k)
       column_in_number(number, @first + at, k)
-      prove has_column(
-        low_half(pairs),
-        high_half(pairs),
-        16 * @first,
-        number,
-        16 * (@first + at) + k,
-      )
     }
 
     prove every k in 0..16 { digit(pairs[at].high, k) == digit(truth.high, k) } by {
       column_in_pairs(pairs, at, 15 - k)
       column_in_number(number, @first + at, 15 - k)
-      prove has_column(
-        low_half(pairs),
-        high_half(pairs),
-        16 * @first,
-        number,
-        16 * (@first + at) + 15 - k,
-      )
     }
 
     packing.same_digits(pairs[at].low, truth.low)
@@ -295,8 +268,6 @@ proof fn column_after_step(
   claim digit(after[at].high, 15 - k) == moved(low, high, grows, 16 * at + k)
 
   unfold is_step(before, after, grows, carried)
-  prove after[at] == strip.stepped(before, grows, at)
-  cases grows, k == 0, at == 0
 }
 
 proof fn a_step_is_decimal(before: [Pair], after: [Pair], grows: Bool, carried: Bool) {
@@ -307,16 +278,10 @@ proof fn a_step_is_decimal(before: [Pair], after: [Pair], grows: Bool, carried: 
   prove every at in 0..after.size {
     word.is_decimal(after[at].low) and word.is_decimal(after[at].high)
   } by {
-    prove every k in 0..16 { digit(after[at].low, k) <= 9 } by {
-      column_after_step(before, after, grows, carried, at, k)
-    }
-
     prove every k in 0..16 { digit(after[at].high, k) <= 9 } by {
       column_after_step(before, after, grows, carried, at, 15 - k)
     }
   }
-
-  unfold is_step(before, after, grows, carried)
 }
 
 // If the low digit at the outer seam is true, so are all the low digits up to the inner one.
@@ -337,9 +302,6 @@ proof fn Section.low_digit_is_right(
   require 16 * @start <= 16 * index + k < 16 * @end + 2
   claim digit(after[index - @first].low, k) == sum_digit(number, number, 16 * index + k)
 
-  unfold @is_ready(before, number)
-  column_after_step(before, after, grows, carried, @start - @first, 0)
-  column_after_step(before, after, grows, carried, index - @first, k)
   seams.low_half_stays_right(
     low_half(before),
     high_half(before),
@@ -372,8 +334,6 @@ proof fn Section.high_digit_is_right(
 
   claim if @start == 0 { carried == gains_digit(number) }
 
-  unfold @is_ready(before, number)
-  a_step_is_decimal(before, after, grows, carried)
   column_after_step(before, after, grows, carried, @end - @first, 1)
   column_after_step(before, after, grows, carried, index - @first, k)
   seams.high_half_stays_right(
@@ -406,18 +366,14 @@ proof fn Section.a_good_step_is_ready(
 
   claim @is_ready(after, next(number)) and grows == gains_digit(number)
 
-  unfold @is_good(number, grows, outer, inner)
   a_step_is_decimal(before, after, grows, carried)
   prove every column in 16 * @start..16 * @end + 2 {
     has_column(low_half(after), high_half(after), 16 * @first, next(number), column)
   } by {
-    column_in_pairs(after, column / 16 - @first, column % 16)
     @low_digit_is_right(before, after, number, grows, carried, column / 16, column % 16)
     @high_digit_is_right(before, after, number, grows, carried, column / 16, column % 16)
     seams.column_of_next(number, column)
   }
-
-  unfold @is_ready(after, next(number))
 }
 
 proof fn Section.a_palindrome_has_no_mismatch(self, pairs: [Pair], number: [Digit]) {
@@ -456,13 +412,11 @@ proof fn Section.notes_tell_the_truth(
     @is_ready(after, next(number)) and next(number).size == length
   }
 
-  @ready_pairs_are_right(before, number)
   if @start == 0 or has_right_low(outer, number, @start) {
     @low_digit_is_right(before, after, number, grows, carried, @end, 0)
     if @is_innermost {
       place = length - 2 - 16 * @end
       @low_digit_is_right(before, after, number, grows, carried, place / 16, place % 16)
-      prove has_right_second_high(inner, number, grows, @end)
     }
   }
 
@@ -470,10 +424,6 @@ proof fn Section.notes_tell_the_truth(
     @high_digit_is_right(before, after, number, grows, carried, @end, 0)
     @high_digit_is_right(before, after, number, grows, carried, @start, 1)
     if @start == 0 {
-      prove @is_good(number, grows, outer, inner) by {
-        unfold @is_good(number, grows, outer, inner)
-      }
-
       @a_good_step_is_ready(before, after, number, grows, carried)
       if is_palindrome(next(number)) { @a_palindrome_has_no_mismatch(after, next(number)) }
     }
@@ -482,6 +432,4 @@ proof fn Section.notes_tell_the_truth(
   if @is_good(number, grows, outer, inner) {
     @a_good_step_is_ready(before, after, number, grows, carried)
   }
-
-  unfold @vouches(number, grows, outer, inner)
 }

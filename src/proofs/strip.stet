@@ -16,8 +16,6 @@ proof fn where_a_pair_is(strip: [Row], index: Int) {
   claim 0 <= index / height < lanes, 0 <= index % height < height
   claim index == index / height * height + index % height
   claim pairs_in(strip)[index] == pair_in(strip, index / height, index % height)
-
-  unfold pairs_in(strip)
 }
 
 proof fn which_pair_it_is(strip: [Row], lane: Int, at: Int) {
@@ -27,9 +25,6 @@ proof fn which_pair_it_is(strip: [Row], lane: Int, at: Int) {
 
   claim 0 <= lane * height + at < lanes * height
   claim pairs_in(strip)[lane * height + at] == pair_in(strip, lane, at)
-
-  where_a_pair_is(strip, lane * height + at)
-  prove (lane * height + at) / height == lane by { cases lane }
 }
 
 spec fn has_none(misses: Row) -> Bool {
@@ -266,17 +261,11 @@ proof fn lanes_make_a_step(before: [Row], after: [Row], mirrored: [Row], grows: 
       one_pair_is_summed(before, mirrored, lane - 1, height - 1)
     }
 
-    prove after[..height][at][lane] == low_sum(before[..height], before[height..], lane, at)
     prove after[height..][at][lane]
       == if grows {
         moved_sum(before[height..], mirrored, lane, at)
       } else {
         high_sum(before[height..], mirrored, lane, at)
       }
-
-    prove pairs_in(after)[index].low == stepped(pairs_in(before), grows, index).low
-    prove pairs_in(after)[index].high == stepped(pairs_in(before), grows, index).high
   }
-
-  unfold is_step(pairs_in(before), pairs_in(after), grows, carried)
 }
