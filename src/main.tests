@@ -186,6 +186,17 @@ test "a signal saves the chase, which then resumes to the same end" with scenari
   })
 }
 
+test "Ctrl-C during the last save still ends the run" with scenarios {
+  with_tool(() => {
+    set_disk_fault(:slow(1s))  // A save syncs twice, so the last one runs from 2s to 4s.
+    process = start_command("start 196 --steps 10 -c saved")
+    scenarios.wait(3.5s)
+    expect saved_steps() == 10 and process.exit_code() is none
+    process.signal(:int)
+    expect process.wait_for_exit(1m) == 130
+  })
+}
+
 test "after a power cut, the chase resumes to the same end" with scenarios {
   with_tool(() => {
     _ = start_long_chase()
