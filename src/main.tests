@@ -197,6 +197,27 @@ test "Ctrl-C during the last save still ends the run" with scenarios {
   })
 }
 
+test "a signal ends a run whenever it comes, and the chase then resumes" with scenarios {
+  signal = each(unix.SignalKind.int, unix.SignalKind.term, unix.SignalKind.hup)
+  seconds = each(0..=6)
+  with_tool(() => {
+    // Two batches make three saves, and each of those takes two seconds.
+    set_disk_fault(:slow(1s))
+    process = start_command("start 196 --steps 4100 -c saved --save-every 0s")
+    scenarios.wait(1s * seconds + 500ms)
+    expect (process.exit_code() is none) == (seconds < 6)  // So no part of the run is left out.
+    if seconds == 6 { return }
+
+    process.signal(signal)
+    expect process.wait_for_exit(1m) == Int(signal.exit_code()) and process.stdout() == ""
+
+    // Before the first save is done, there may be nothing to resume.
+    if seconds > 0 {
+      expect run_command("resume saved") == run_command("start 196 --steps 4100")
+    }
+  })
+}
+
 test "after a power cut, the chase resumes to the same end" with scenarios {
   with_tool(() => {
     _ = start_long_chase()
