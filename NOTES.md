@@ -16,7 +16,8 @@
 - A chase that meets a palindrome and a limit on the same step reports the palindrome.
 - A limit that's already met takes no steps, and never winds a chase back.
 - A starting number's leading zeros are dropped. In a `--from` file, white space is skipped.
-- An interrupted run prints no number, and ends by the signal that it received.
+- An interrupted run prints no number, and ends by the signal that it received. That's so even if
+  the chase reached its end meanwhile, or the last save failed.
 - Signals, saves and progress wait for the end of a batch of 256 to 4,096 steps. At a million digits
   that's some tens of milliseconds.
 - A run saves its checkpoint before its first step, and stops at once if it can't. If a later save

@@ -138,7 +138,10 @@ fn run_chase(take chase: Chase, checkpoint: Path?, run: Run) -> u8 {
   // Signals are queued until the last save is done, so that a second Ctrl-C can't spoil it.
   (signal, is_saved) = sockets.receive_signals([:int, :term, :hup], signals => {
     received = session.keep_going(signals)
-    (received, session.try_to_save())
+    has_saved = session.try_to_save()
+
+    // What's left in the queue is dropped, so looking at it has to come last.
+    (received else signals.next(wait: 0s), has_saved)
   })
 
   session.display.clear()
