@@ -242,6 +242,26 @@ test "a disk that fills up costs neither the result nor the last checkpoint" wit
   })
 }
 
+// Returns a run that's under way, and a second on its checkpoint that got Ctrl-Z after `time`.
+fn start_beside_suspended_run(time: Duration) -> (HostProcess, HostProcess) {
+  process = start_long_chase()
+  process.signal(:stop)
+  suspended = start_command("resume saved --save-every 0s")
+  scenarios.wait(time)
+  suspended.signal(:stop)
+  process.signal(:cont)
+  (process, suspended)
+}
+
+test "Ctrl-C works while another run is suspended in the middle of a save" with scenarios {
+  with_tool(() => {
+    (process, _) = start_beside_suspended_run(19ms)
+    process.signal(:int)
+    expect process.wait_for_exit(1m) == 130
+    expect process.stderr().contains("wasn't saved")
+  })
+}
+
 test "progress is a line at a time in a log, redrawn on a terminal, and absent if quiet"
     with scenarios {
   with_tool(() => {
