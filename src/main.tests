@@ -262,6 +262,36 @@ test "Ctrl-C works while another run is suspended in the middle of a save" with 
   })
 }
 
+test "wherever another run is suspended, both reach the right end" with scenarios {
+  moment = each(0..20)
+  with_tool(() => {
+    (process, suspended) = start_beside_suspended_run(4ms * moment)
+    unbroken = run_command(long_chase)
+    exit_code = process.wait_for_exit(1m)
+    expect exit_code == Int(process.stderr().contains("step 12066 wasn't saved"))
+    suspended.signal(:cont)
+    expect suspended.wait_for_exit(1m) == 0
+    for stdout in [process.stdout(), suspended.stdout(), run_command("show saved").stdout] {
+      expect stdout == unbroken.stdout
+    }
+  })
+}
+
+test "Ctrl-C ends a run that's waiting for its first turn at the checkpoint" with scenarios {
+  command = each("start 196 -c new -s 20", "resume saved -s 20")
+  with_tool(() => {
+    _ = run_command("start 196 -c saved -s 10")
+    set_disk_fault(:slow(1s))
+    suspended = start_command(command)
+    scenarios.wait(500ms)
+    suspended.signal(:stop)
+    process = start_command(command)
+    expect process.wait_for_exit(1m) is none
+    process.signal(:int)
+    expect process.wait_for_exit(1m) == 130
+  })
+}
+
 test "progress is a line at a time in a log, redrawn on a terminal, and absent if quiet"
     with scenarios {
   with_tool(() => {
