@@ -24,4 +24,6 @@
   fails, it warns and carries on. If the last one fails, it still prints its result, and exits with 1.
 - A save leaves the file alone if another run has taken the same chase further, and fails if the file
   now holds a chase from another starting number. A file that's damaged during a run is replaced.
+- Two runs take turns to save. A run's first save waits for its turn as long as it takes, and a later
+  one fails after five seconds.
 - Progress is redrawn in place on a terminal. Elsewhere it's a line every five seconds.

@@ -16,10 +16,11 @@ pub fn load(path: Path) -> Chase {
 }
 
 // Another run may have written the file since this one read it, so look before replacing it.
-pub fn save(path: Path, chase: Chase) {
+// Runs take turns, and this fails if its turn hasn't come within `wait`.
+pub fn save(path: Path, chase: Chase, wait: Duration = forever) {
   claim never uses files except [io.update]
 
-  io.update(path, contents => {
+  io.update(path, wait: wait, contents => {
     replacement(contents, chase) else fail error.other("{path} now holds a different chase")
   })
 }

@@ -18,6 +18,9 @@ const marathon_digits = 1_000_000
 // A terminal isn't flooded with more digits than this. A file or a pipe gets them all.
 const max_digits_on_terminal = 1000
 
+// Another run may be suspended in the middle of a save, and signals are held while this one waits.
+const max_save_wait = 5s
+
 // Adds a number to its own reversal until it makes a palindrome or meets a limit. A new chase with
 // no limit stops at a million digits. The last number goes to standard output.
 type Command =
@@ -93,7 +96,7 @@ type Session { chase: Chase, checkpoint: Path?, save_every: Duration, display: p
 // A failed save doesn't stop the chase, since the next one may work. Only the last is an error.
 fn Session.try_to_save(edit self) -> Bool {
   path = @checkpoint else return true
-  checkpoint_file.save(path, @chase) catch e {
+  checkpoint_file.save(path, @chase, max_save_wait) catch e {
     @display.clear()
     Log.line("marathon: step {@chase.steps} wasn't saved: {e}")
     return false
@@ -126,7 +129,7 @@ fn Session.keep_going(edit self, signals: sockets.SignalQueue) -> unix.SignalKin
 
 // Returns the exit code.
 fn run_chase(take chase: Chase, checkpoint: Path?, run: Run) -> u8 {
-  claim before checkpoint_file.save(_, saved) { chase.leads_to(saved) }
+  claim before checkpoint_file.save(_, saved, _) { chase.leads_to(saved) }
   claim before report.conclusion(last) { chase.leads_to(last) }
   claim before print_number(number) {
     any report.conclusion(last) returned _ { last.is_over() and last.number == number }
