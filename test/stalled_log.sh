@@ -40,3 +40,13 @@ start_in progress
 sleep 7  # The first line is due after five seconds.
 expect_new_save progress
 expect_end_by_signal
+
+start_in warning --quiet
+expect_new_save warning
+mv warning away  # Saves fail while the folder is gone.
+sleep 2
+mv away warning
+expect_new_save warning
+
+mv warning away  # So does the last one.
+expect_end_by_signal
