@@ -27,3 +27,5 @@
 - Two runs take turns to save. A run's first save waits for its turn as long as it takes, and a later
   one fails after five seconds.
 - Progress is redrawn in place on a terminal. Elsewhere it's a line every five seconds.
+- While nobody reads standard error, the chase goes on, and its progress and warnings are dropped. The
+  closing messages do wait for a reader, but an interrupted run gives them only five seconds.

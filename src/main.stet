@@ -93,16 +93,14 @@ fn batch_steps(number: Number) -> Int { ((1 << 28) / number.words.size).clamp(25
 // One run of a chase, from where it was started or resumed.
 type Session { chase: Chase, checkpoint: Path?, save_every: Duration, display: progress.Display }
 
-// A failed save doesn't stop the chase, since the next one may work. Only the last is an error.
-fn Session.try_to_save(edit self) -> Bool {
-  path = @checkpoint else return true
+// Returns what to tell the user if it fails.
+fn Session.try_to_save(self) -> Text? {
+  path = try @checkpoint
   checkpoint_file.save(path, @chase, max_save_wait) catch e {
-    @display.clear()
-    Log.line("marathon: step {@chase.steps} wasn't saved: {e}")
-    return false
+    return "marathon: step {@chase.steps} wasn't saved: {e}"
   }
 
-  true
+  none
 }
 
 // Advances the chase until it's over, or until a signal comes, which is returned.
@@ -119,7 +117,8 @@ fn Session.keep_going(edit self, signals: sockets.SignalQueue) -> unix.SignalKin
     if signals.next(wait: 0s) is some(signal) { return signal }
 
     if Clock.monotonic() - last_saved >= @save_every {
-      _ = @try_to_save()
+      // A failed save doesn't stop the chase, since the next one may work.
+      if @try_to_save() is some(failure) { @display.warn(failure) }
       last_saved = Clock.monotonic()
     }
 
@@ -139,23 +138,24 @@ fn run_chase(take chase: Chase, checkpoint: Path?, run: Run) -> u8 {
   var session = Session { chase, checkpoint, save_every: run.save_every, display }
 
   // Signals are queued until the last save is done, so that a second Ctrl-C can't spoil it.
-  (signal, is_saved) = sockets.receive_signals([:int, :term, :hup], signals => {
+  (signal, save_failure) = sockets.receive_signals([:int, :term, :hup], signals => {
     received = session.keep_going(signals)
-    has_saved = session.try_to_save()
+    failure = session.try_to_save()
 
     // What's left in the queue is dropped, so looking at it has to come last.
-    (received else signals.next(wait: 0s), has_saved)
+    (received else signals.next(wait: 0s), failure)
   })
 
+  // This takes effect on return, or after a few seconds if nobody reads the last messages.
+  if signal is some(kind) { Signals.exit_with_signal(kind) }
+
   session.display.clear()
+  if save_failure is some(failure) { io.print_error(failure) }
   io.print_error(report.conclusion(session.chase))
-  if signal is some(kind) {
-    Signals.exit_with_signal(kind)
-    return kind.exit_code()
-  }
+  if signal is some(kind) { return kind.exit_code() }
 
   print_number(session.chase.number)
-  if is_saved { 0 } else { 1 }
+  if save_failure is none { 0 } else { 1 }
 }
 
 fn start(typed: Text?, options: Start) -> u8 {

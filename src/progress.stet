@@ -1,10 +1,14 @@
 // Shows how far a chase has come. A step costs more as the number grows, so progress is measured
 // in digits added and not in steps.
+import exec
+import net
+import tasks
 import ./chase { Chase }
 
 // This is 196's average, and others are close. It only feeds estimates.
 const digits_gained_per_step = 0.414
 const bar_width = 16
+const max_write_wait = 1ms
 
 fn work_done(chase: Chase) -> F64 {
   F64(chase.steps) * F64(chase.start.digit_count() + chase.number.digit_count()) / 2.0
@@ -45,6 +49,7 @@ pub table Style | interval: Duration {
 
 pub type Display {
   style: Style,
+  stream: net.ConnId?,  // standard error, in a form whose writes can time out
   began: MonotonicTime,
   work_at_start: F64,
   last_shown: MonotonicTime,
@@ -60,12 +65,22 @@ pub fn Display.new(chase: Chase, is_quiet: Bool) -> Display {
     :lines
   }
 
+  stream = if Exec.standard_stream(:error) is :ok(opened) { some(opened) } else { none }
   now = Clock.monotonic()
-  Display { style, began: now, work_at_start: work_done(chase), last_shown: now }
+  Display { style, stream, began: now, work_at_start: work_done(chase), last_shown: now }
 }
 
-// Shows a chase that isn't over, if it's time to. Progress that can't be written is no reason to
-// stop, so a failed write is ignored.
+// Text that can't be written, or that nobody is reading, is no reason to stop, so it's dropped.
+fn Display.write(self, text: Str) {
+  if @stream is some(stream) {
+    if tasks.limit_waits(max_write_wait, () => Net.write(stream, text)) is not :closed { return }
+  }
+
+  // The stream also closes if a write times out partway, and later warnings mustn't all be lost.
+  _ = Stderr.write(text)
+}
+
+// Shows a chase that isn't over, if it's time to.
 pub fn Display.update(edit self, chase: Chase) {
   now = Clock.monotonic()
   if now - @last_shown < @style.interval { return }
@@ -75,10 +90,15 @@ pub fn Display.update(edit self, chase: Chase) {
   @is_on_screen = @style == :redrawn
 
   // Wrapping is turned off for the line, or a narrow terminal would scroll at every redraw.
-  _ = Stderr.write(if @is_on_screen { "\r\x1b[K\x1b[?7l{line}\x1b[?7h" } else { "{line}\n" })
+  @write(if @is_on_screen { "\r\x1b[K\x1b[?7l{line}\x1b[?7h" } else { "{line}\n" })
 }
 
-// Makes room for a message.
+pub fn Display.warn(edit self, message: Str) {
+  @write(if @is_on_screen { "\r\x1b[K{message}\n" } else { "{message}\n" })
+  @is_on_screen = false
+}
+
+// Makes room for the closing messages, and waits for a reader as they do.
 pub fn Display.clear(edit self) {
   if @is_on_screen { _ = Stderr.write("\r\x1b[K") }
   @is_on_screen = false
