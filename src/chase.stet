@@ -33,6 +33,7 @@ pub spec fn Chase.leads_to(self, later: Chase) -> Bool {
 
 pub fn Chase.new(start: Number, limits: Limits) -> Chase {
   claim result.number == start and result.steps == 0
+  claim result.start == start and result.limits == limits
 
   Chase { start, limits, steps: 0, number: start }
 }
