@@ -56,6 +56,10 @@ type Misuse { message: LogLine }
 
 // Returns none if the command line gives neither limit.
 fn Run.limits(self) -> Limits? {
+  claim (result is none) == (@steps is none and @digits is none)
+  claim if @steps is some(steps) { result?.steps == steps }
+  claim if @digits is some(digits) { result?.digits == digits }
+
   if @steps is none and @digits is none { return none }
   Limits { steps: @steps else Int.max_value(), digits: @digits else Int.max_value() }
 }
@@ -134,6 +138,14 @@ fn run_chase(take chase: Chase, checkpoint: Path?, run: Run) -> u8 {
     any report.conclusion(last) returned _ { last.is_over() and last.number == number }
   }
 
+  // Success means that the end was printed, and saved if there's a checkpoint.
+  claim if succeeds and result == 0 {
+    print_number returned _
+      and if checkpoint is some(path) {
+        any checkpoint_file.save(to, saved, _) returned _ { to == path and saved.is_over() }
+      }
+  }
+
   display = progress.Display.new(chase, run.quiet)
   var session = Session { chase, checkpoint, save_every: run.save_every, display }
 
@@ -159,6 +171,17 @@ fn run_chase(take chase: Chase, checkpoint: Path?, run: Run) -> u8 {
 }
 
 fn start(typed: Text?, options: Start) -> u8 {
+  claim before run_chase(first, _, _) {
+    first.steps == 0
+      and first.limits == (options.run.limits() else Limits { digits: 1_000_000 })
+      and any starting_number returned number { first.start == number and first.number == number }
+  }
+
+  claim before run_chase(first, file, _) {
+    (file is none) == (options.checkpoint is none)
+      and if file is some(path) { checkpoint_file.create(path, first) returned _ }
+  }
+
   limits = options.run.limits() else Limits { digits: marathon_digits }
   chase = Chase.new(starting_number(typed, options.from), limits)
   checkpoint = options.checkpoint?.path()
@@ -167,6 +190,12 @@ fn start(typed: Text?, options: Start) -> u8 {
 }
 
 fn resume(checkpoint: Path, run: Run) -> u8 {
+  claim before run_chase(first, file, _) {
+    file == checkpoint and any checkpoint_file.load(from) returned saved {
+      from == checkpoint and first == Chase { ..saved, limits: run.limits() else saved.limits }
+    }
+  }
+
   var chase = checkpoint_file.load(checkpoint)
   if run.limits() is some(limits) { chase.limits = limits }
 
@@ -176,6 +205,11 @@ fn resume(checkpoint: Path, run: Run) -> u8 {
 }
 
 fn show(checkpoint: Path) -> u8 {
+  claim never uses files except [files.read]
+  claim before print_number(number) {
+    any checkpoint_file.load(from) returned saved { from == checkpoint and saved.number == number }
+  }
+
   chase = checkpoint_file.load(checkpoint)
   io.print_error(report.standing(chase))
   print_number(chase.number)
