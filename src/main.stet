@@ -7,6 +7,7 @@ import unix
 import ./chase { Chase, Count, Limits, legs_join_up }
 import ./checkpoint_file
 import ./number { Number }
+import ./pencil { written }
 import ./progress
 import ./report
 
@@ -17,6 +18,9 @@ const marathon_digits = 1_000_000
 
 // A terminal isn't flooded with more digits than this. A file or a pipe gets them all.
 const max_digits_on_terminal = 1000
+
+// A long number is printed this many digits at a time, so that it's never all in memory as text.
+const max_piece_size = 32 * 1024
 
 // Another run may be suspended in the middle of a save, and signals are held while this one waits.
 const max_save_wait = 5s
@@ -81,12 +85,25 @@ fn starting_number(typed: Text?, from: cli.File?) -> Number {
 }
 
 fn print_number(number: Number) {
+  claim if succeeds and not Terminal.is_terminal(:output) returned true {
+    io.printed() == written(number.digits()) + ['\n']
+  }
+
   if Terminal.is_terminal(:output) {
     io.write_stdout(report.abbreviated(number, max_digits_on_terminal) + "\n")
     return
   }
 
-  number.write_decimal(piece => io.write_stdout(piece))
+  size = number.digit_count()
+  var from = 0
+  while from < size {
+    invariant 0 <= from <= size and io.printed() == written(number.digits())[..from]
+
+    to = min(from + max_piece_size, size)
+    io.write_stdout(number.characters(from, to))
+    from = to
+  }
+
   io.write_stdout("\n")
 }
 

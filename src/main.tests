@@ -1,5 +1,6 @@
 // These tests run the real main on a simulated machine.
 import ./checkpoint
+import ./samples { random_digits }
 import server/scenarios {
   CommandResult, HostProcess, check_all_or_nothing, check_concurrent, power_loss, read_file_bytes,
   run_command, set_disk_fault, start_command, write_file,
@@ -54,6 +55,14 @@ test "a command line that makes no sense is refused" with scenarios {
       result = run_command(arguments)
       expect result.exit_code == 2 and result.stdout == "" and result.stderr.contains(message)
     }
+  })
+}
+
+test "a number that's printed in several pieces is whole" with scenarios {
+  text = random_digits(2 * max_piece_size + each(-16, -1, 0, 1, 16), "0123456789", 1)
+  with_tool(() => {
+    write_file("long", text)
+    expect run_command("start --from long --steps 0").stdout == text + "\n"
   })
 }
 

@@ -3,14 +3,14 @@ part proofs/number
 
 import ./leap { leap, longest_leap }
 import ./packing { are_words_of, digits_of, window }
-import ./pencil { Digit, after_steps, digit_at, has_no_palindrome, is_trimmed, is_written, next }
+import ./pencil {
+  Digit, after_steps, digit_at, has_no_palindrome, is_trimmed, is_written, next, written,
+}
 import ./reversal
 import ./word { Place, digit, digits_per_word }
 
 // Single steps are taken this many at a time, to share their scratch list.
 const min_run = 64
-
-const max_piece_size = 32 * 1024
 
 // The lowest word comes first.
 pub type Number { pub readonly words: List<u64> } where words.size > 0
@@ -81,25 +81,23 @@ pub fn Number.digit_count(self) -> Int {
   digits_per_word * (@words.size - 1) + max(top.bit_width().ceil_div(4), 1)
 }
 
-// Passes the digits to `write` a piece at a time, so that they're never all in memory as text.
-pub fn Number.write_decimal<E>(self, write: fn([u8]) fails E) {
-  var piece = @words[@words.size - 1].hex(1).into_bytes()
-  for packed in reverse @words[..@words.size - 1] {
-    if piece.size > max_piece_size - digits_per_word {
-      write(piece)
-      piece.clear()
-    }
+// Returns a part of the number as it's written, where 0 is the position of its first digit.
+pub fn Number.characters(self, from: Size, to: Size) -> List<u8> {
+  require from <= to <= @digit_count()
+  claim result == written(@digits())[from..to]
 
-    piece.extend(word.characters(packed))
-  }
+  top = @digit_count() - 1 - from
+  List.filled_by(to - from, at => '0' + u8(@digit(top - at)))
+}
 
-  write(piece)
+inline fn Number.digit(self, place: Size) -> u64 {
+  claim result == digit_at(@digits(), place)
+
+  word.digit(@words[place / digits_per_word], place % digits_per_word)
 }
 
 pub fn Number.decimal(self) -> Text {
-  var text = List<u8>()
-  @write_decimal(piece => text.extend(piece))
-  text.into_text() else panic("digits are text")
+  @characters(0, @digit_count()).into_text() else panic("digits are text")
 }
 
 // Counts the unused places in the top word.

@@ -18,11 +18,6 @@ test "a number of any length reads back as it was written" {
   expect number(text).digit_count() == text.size
 }
 
-test "a number that's written in several pieces reads back" {
-  text = random_digits(2 * max_piece_size + each(-16, -1, 0, 1, 16), "0123456789", 1)
-  expect number(text).decimal() == text
-}
-
 fn expect_schoolbook_steps(start: Str, steps: Int) {
   var packed = number(start), expected = copy start, scratch = List<u64>()
   for _ in 0..steps {

@@ -59,6 +59,9 @@ pub spec fn is_written(number: [Digit], text: [u8]) -> Bool {
   }
 }
 
+// The same, with no leading zeros added.
+pub spec fn written(number: [Digit]) -> [u8] { number.reversed().map(digit => '0' + u8(digit)) }
+
 // It has digits, and no leading zero unless it's 0.
 pub spec fn is_trimmed(number: [Digit]) -> Bool {
   number.size == 1 or (number.size > 1 and from_top(number, 0) != 0)

@@ -20,13 +20,6 @@ pub inline fn is_decimal(word: u64) -> Bool {
   word & ((word <<% 1) | (word <<% 2)) & eights == 0
 }
 
-// Returns the digits in ASCII, with the highest first.
-pub inline fn characters(word: u64) -> [u8; digits_per_word] {
-  var text = [u8(0); digits_per_word]
-  for at in 0..16 { text[at] = '0' + u8(digit(word, 15 - at)) }
-  text
-}
-
 // Reverses the order of the digits, by reversing the bytes and then swapping each one's nibbles.
 pub inline fn mirror(word: u64) -> u64 {
   claim every place in 0..16 { digit(result, place) == digit(word, 15 - place) } by bits
@@ -86,7 +79,6 @@ fn add_by_hand(a: u64, b: u64, carry_in: Carry) -> Sum {
 }
 
 expect is_decimal(0x9876_5432_1098_7654) and not is_decimal(0x00a0)
-expect characters(0x0123_4567_8900_0196)[..] == "0123456789000196".bytes
 expect mirror(0x0123_4567_8900_0196) == 0x6910_0098_7654_3210
 expect shift_up(0x196, 0x8870_0000_0000_0001, 3) == 0x196_887
 expect shift_up(0x196, 0x8870_0000_0000_0001, 0) == 0x196
