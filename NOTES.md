@@ -3,6 +3,8 @@
 ## Open questions
 - Does a starting number that is already a palindrome count? SPEC.md doesn't say. Here it doesn't,
   as is usual in the hobby: 121 gives 242 after one step, and 9999 can be chased like 196.
+- Should a save replace a file that's no longer a checkpoint? Here it does, to repair damage, so
+  anything else that's put under that name during a run is lost. Refusing would leave the run unsaved.
 
 ## Rules that must always hold
 1. Every step gives the number that I'd get with pencil and paper, digit for digit, at any length.
@@ -28,4 +30,5 @@
   one fails after five seconds.
 - Progress is redrawn in place on a terminal. Elsewhere it's a line every five seconds.
 - While nobody reads standard error, the chase goes on, and its progress and warnings are dropped. The
-  closing messages do wait for a reader, but an interrupted run gives them only five seconds.
+  closing messages do wait for a reader, but an interrupted run gives them only five seconds. If a
+  terminal stalls partway through a line, the chase waits for it.
