@@ -1,10 +1,7 @@
 # Notes
 
 ## Open questions
-- Does a starting number that is already a palindrome count? SPEC.md doesn't say. Here it doesn't,
-  as is usual in the hobby: 121 gives 242 after one step, and 9999 can be chased like 196.
-- Should a save replace a file that's no longer a checkpoint? Here it does, to repair damage, so
-  anything else that's put under that name during a run is lost. Refusing would leave the run unsaved.
+None.
 
 ## Rules that must always hold
 1. Every step gives the number that I'd get with pencil and paper, digit for digit, at any length.
@@ -13,22 +10,37 @@
 4. A damaged checkpoint is refused, and never chased.
 5. My saved progress isn't lost to a crash, a full disk, a second run or a repeated command.
 6. A hundred thousand digits take seconds, and so do a few thousand steps at a million digits.
+7. A survey counts each number in its range exactly once, and reports just what chasing each one
+   alone would show.
+8. A survey's report is the same on any count of cores, however often I stop and resume.
+9. No save, of a chase or a survey, loses saved progress of either kind.
+10. Surveying 1 to 10,000,000 takes seconds. Memory and checkpoints may grow with the threads found,
+    but not with the count of numbers surveyed.
 
 ## Other rules
+A *run* is of a chase or of a survey.
+- A starting number that is already a palindrome doesn't count, in a chase or a survey: 121 gives 242
+  after one step, and 9999 can be chased like 196.
 - A chase that meets a palindrome and a limit on the same step reports the palindrome.
-- A limit that's already met takes no steps, and never winds a chase back.
+- A limit that's already met takes no steps, and never winds a chase back. So in a survey, a number
+  that's already as long as the limit is a candidate that ends on itself.
 - A starting number's leading zeros are dropped. In a `--from` file, white space is skipped.
-- An interrupted run prints no number, and ends by the signal that it received. That's so even if
-  the chase reached its end meanwhile, or the last save failed.
+- An interrupted run prints no number or report, and ends by the signal that it received. That's so
+  even if it reached its end meanwhile, or the last save failed.
 - Signals, saves and progress wait for the end of a batch of 256 to 4,096 steps. At a million digits
-  that's some tens of milliseconds.
+  that's some tens of milliseconds, and so is a survey's batch of short chases.
+- A survey's checkpoint has the finished numbers' findings, and the next number's chase as far as it
+  has come. One is further on than another if it has finished more numbers, or as many and more steps.
 - A run saves its checkpoint before its first step, and stops at once if it can't. If a later save
   fails, it warns and carries on. If the last one fails, it still prints its result, and exits with 1.
-- A save leaves the file alone if another run has taken the same chase further, and fails if the file
-  now holds a chase from another starting number. A file that's damaged during a run is replaced.
+- A save leaves the file alone if another run has taken the same chase or survey further. It fails if
+  the file now holds the other kind, a chase from another starting number, or a survey with another
+  range or limit.
+- A save replaces a file that has stopped being any good checkpoint during the run, so anything else
+  that's put under that name is lost.
 - Two runs take turns to save. A run's first save waits for its turn as long as it takes, and a later
   one fails after five seconds.
 - Progress is redrawn in place on a terminal. Elsewhere it's a line every five seconds.
-- While nobody reads standard error, the chase goes on, and its progress and warnings are dropped. The
+- While nobody reads standard error, the run goes on, and its progress and warnings are dropped. The
   closing messages do wait for a reader, but an interrupted run gives them only five seconds. If a
-  terminal stalls partway through a line, the chase waits for it.
+  terminal stalls partway through a line, the run waits for it.
