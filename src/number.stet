@@ -12,6 +12,8 @@ import ./word { Place, digit, digits_per_word }
 // Single steps are taken this many at a time, to share their scratch list.
 const min_run = 64
 
+const nines: u64 = 0x9999_9999_9999_9999
+
 // The lowest word comes first.
 pub type Number { pub readonly words: List<u64> } where words.size > 0
   claim are_valid(@words)
@@ -98,6 +100,31 @@ inline fn Number.digit(self, place: Size) -> u64 {
 
 pub fn Number.decimal(self) -> Text {
   @characters(0, @digit_count()).into_text() else panic("digits are text")
+}
+
+pub fn Number.is_above(self, other: Number) -> Bool {
+  (@words.size, @words.reversed()) > (other.words.size, other.words.reversed())
+}
+
+// Subtracts a number that isn't above this one. The result is rounded, and may be infinite.
+pub fn Number.rough_distance_from(self, lower: Number) -> F64 {
+  var distance = 0.0
+  for place in reverse 0..@digit_count() {
+    subtracted = if place < lower.digit_count() { lower.digit(place) } else { 0 }
+    distance = 10.0 * distance + F64(@digit(place)) - F64(subtracted)
+  }
+
+  distance
+}
+
+pub fn Number.add_one(edit self) {
+  rising = @words.find_where(packed => packed != nines) else @words.size
+  for index in 0..rising { @words[index] = 0 }
+  if rising == @words.size {
+    @words.push(1)
+  } else {
+    @words[rising] = word.add(@words[rising], 0, 1).word
+  }
 }
 
 // Counts the unused places in the top word.

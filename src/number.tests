@@ -73,3 +73,23 @@ test "one wrong digit anywhere spoils a palindrome" {
     }
   }
 }
+
+test "adding one carries through any count of nines" {
+  (head, raised) =
+    each(("", "1"), ("8", "9"), ("90", "91"), ("1234567890123456", "1234567890123457"))
+  count = each(1..=50)
+  before = number(head + "9".repeat(count))
+  var after = copy before
+  after.add_one()
+  expect after == number(raised + "0".repeat(count))
+  expect after.is_above(before) and not before.is_above(after) and not after.is_above(after)
+  expect after.rough_distance_from(before) == 1.0
+}
+
+test "numbers compare and count as integers do" (a: u64, b: u64, gap: u32) {
+  var counted = number("{a}")
+  counted.add_one()
+  expect counted == number("{i128(a) + 1}")
+  expect number("{a}").is_above(number("{b}")) == (a > b)
+  expect number("{i128(a) + gap}").rough_distance_from(number("{a}")) == F64(gap)
+}
