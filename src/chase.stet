@@ -54,6 +54,10 @@ pub fn Chase.ending(self) -> Ending? {
   none
 }
 
+// Returns how many steps to take between two looks at the world outside. At a million digits they
+// take some tens of milliseconds. A longer number takes fewer, down to what's worth a leap.
+pub fn batch_steps(number: Number) -> Int { ((1 << 28) / number.words.size).clamp(256, 4096) }
+
 // Takes steps until the chase is over or it has taken `step_budget` more. The count of
 // cores only says how to share out the work.
 pub fn Chase.advance(edit self, step_budget: Int, cores: Int = 1) {

@@ -4,7 +4,7 @@ import error
 import io
 import sockets
 import unix
-import ./chase { Chase, Count, Limits, legs_join_up }
+import ./chase { Chase, Count, Limits, batch_steps, legs_join_up }
 import ./checkpoint_file
 import ./number { Number }
 import ./pencil { written }
@@ -106,10 +106,6 @@ fn print_number(number: Number) {
 
   io.write_stdout("\n")
 }
-
-// Returns how many steps to take between two looks at the world outside. At a million digits they
-// take some tens of milliseconds. A longer number takes fewer, down to what's worth a leap.
-fn batch_steps(number: Number) -> Int { ((1 << 28) / number.words.size).clamp(256, 4096) }
 
 // One run of a chase, from where it was started or resumed.
 type Session { chase: Chase, checkpoint: Path?, save_every: Duration, display: progress.Display }

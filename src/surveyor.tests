@@ -1,0 +1,32 @@
+import random
+import ./schoolbook
+
+fn number(value: i128) -> Number { Number.parse("{value}") else panic("not a number") }
+
+// The count of cores keeps changing, and the surveyor is sometimes replaced, as it is by a resume.
+fn expect_model_report(first: i128, count: Int, digits: Int, seed: u64) {
+  var survey = Survey.new(Plan { first: number(first), last: number(first + count - 1), digits })
+  var surveyor = Surveyor.new(), rng = random.new(seed)
+  while not survey.is_over() {
+    if rng.below(3) == 0 { surveyor = Surveyor.new() }
+    surveyor.advance(edit survey, 1 + rng.below(5))
+  }
+
+  expect survey.findings.report() == schoolbook.survey_report(first, count, digits)
+}
+
+type Few = Int where 1 <= it <= 120
+type Limit = Int where 0 <= it <= 50
+
+test "a survey reports what the model does" (first: u64, count: Few, digits: Limit, seed: u64) {
+  expect_model_report(first, count, digits, seed)
+}
+
+test "a range can cross into a new word, and reach the limit" {
+  expect_model_report(9_999_999_999_999_950, 100, each(16, 17, 18, 40), 1)
+}
+
+test "chases that outlast their scouting are finished in their turn" {
+  // These are in two threads, with palindromes before, between and after them.
+  expect_model_report(1493, 6, 4400, each(1, 2))
+}
