@@ -1,10 +1,13 @@
-// The checkpoint format: a heading, the chase, and a CRC-32 of both in four little-endian bytes.
+// The checkpoint format: a heading, the job, and a CRC-32 of both in four little-endian bytes.
 import bytes { Bytes }
 import crc
 import ./chase { Chase, Count, Limits, a_chase_has_one_end, legs_join_up }
+import ./job { Job }
 import ./number { Number }
+import ./survey { Survey }
 
 const heading = "reverse-and-add checkpoint\n"
+const survey_heading = "reverse-and-add survey\n"
 const checksum_size = 4
 
 // Room for all but the words, so that a long file is built without being moved.
@@ -14,7 +17,17 @@ data Saved { start: List<u64>, limits: Limits, steps: Count, number: List<u64> }
 
 Saved is Bytes { is_saved = true }
 
-pub fn encode(chase: Chase) -> List<u8> {
+pub fn encode(job: Job) -> List<u8> {
+  var file = match job {
+    :chase(chase) => encode_chase(chase)
+    :survey(survey) => encode_survey(survey)
+  }
+
+  file.put_le32(crc.crc32(0, file))
+  file
+}
+
+fn encode_chase(chase: Chase) -> List<u8> {
   saved = Saved {
     start: chase.start.words,
     limits: chase.limits,
@@ -25,17 +38,27 @@ pub fn encode(chase: Chase) -> List<u8> {
   var file = copy heading.bytes
   file.reserve(8 * (saved.start.size + saved.number.size) + max_framing_size)
   bytes.encode_to(saved, edit file)
-  file.put_le32(crc.crc32(0, file))
+  file
+}
+
+fn encode_survey(survey: Survey) -> List<u8> {
+  var file = copy survey_heading.bytes
+  bytes.encode_to(survey, edit file)
   file
 }
 
 // Returns none if the file is damaged, or isn't a checkpoint at all.
-pub fn decode(file: [u8]) -> Chase? {
+pub fn decode(file: [u8]) -> Job? {
   claim if result is not none { is_intact(file) }
 
   if not is_intact(file) { return none }
 
-  body = try file[..file.size - checksum_size].strip_prefix(heading)
+  contents = file[..file.size - checksum_size]
+  if contents.strip_prefix(heading) is some(body) { return :chase(try decode_chase(body)) }
+  :survey(try bytes.try_decode<Survey>(try contents.strip_prefix(survey_heading)))
+}
+
+fn decode_chase(body: [u8]) -> Chase? {
   saved = try bytes.try_decode<Saved>(body)
   Chase {
     start: try Number.from_words(saved.start),
@@ -59,7 +82,9 @@ pub proof fn a_changed_byte_is_refused(good: [u8], bad: [u8], at: Int, byte: u8)
   if at < end { crc.crc32_shows_change(0, good[..end], at, byte) }
 }
 
-pub proof fn a_chase_reads_back(chase: Chase) { claim decode(encode(chase)) == chase }
+pub proof fn a_job_reads_back(job: Job) {
+  claim decode(encode(job)) is some(loaded) and identical(loaded, job)
+}
 
 // A chase that's saved on the way and then resumed ends just as one that's left alone.
 pub proof fn a_resumed_chase_ends_the_same(
@@ -69,12 +94,12 @@ pub proof fn a_resumed_chase_ends_the_same(
   unbroken: Chase,
 ) {
   require chase.leads_to(saved), chase.leads_to(unbroken), unbroken.is_over(), resumed.is_over()
-  claim if decode(encode(saved)) is some(loaded) and loaded.leads_to(resumed) {
+  claim if decode(encode(:chase(saved))) is some(:chase(loaded)) and loaded.leads_to(resumed) {
     resumed == unbroken
   }
 
   // The two legs are one chase, and a chase has only one end.
-  a_chase_reads_back(saved)
+  a_job_reads_back(:chase(saved))
   if saved.leads_to(resumed) {
     legs_join_up(chase, saved, resumed)
     a_chase_has_one_end(chase, resumed, unbroken)

@@ -1,7 +1,10 @@
-fn chase_of(start: Str, steps: Count) -> Chase {
+import codec
+import ./samples { survey_of }
+
+fn chase_of(start: Str, steps: Count) -> Job {
   var chase = Chase.new(Number.parse(start) else panic("not a number"), Limits { steps })
   chase.advance(Int.max_value())
-  chase
+  :chase(chase)
 }
 
 fn with_checksum(body: [u8]) -> List<u8> { concat([body, crc.crc32(0, body).le_bytes()]) }
@@ -12,7 +15,7 @@ test "a chase reads back as it was saved" (start: u64, steps: u8) {
 }
 
 test "a checkpoint that's cut short, padded, or missing a byte is refused" {
-  file = encode(chase_of("196", 100))
+  file = encode(each(chase_of("196", 100), survey_of(190, 300, 20, 100)))
   for at in 0..file.size {
     expect decode(file[..at]) is none
     expect decode(concat([file[..at], file[at + 1..]])) is none
@@ -24,7 +27,7 @@ test "a checkpoint that's cut short, padded, or missing a byte is refused" {
 }
 
 test "a checkpoint with a burst of wrong bytes is refused" (position: u8, noise: List<u8>) {
-  good = encode(chase_of("196", 100))
+  good = encode(each(chase_of("196", 100), survey_of(190, 300, 20, 100)))
   var bad = copy good
   for offset, flips in noise { bad[(Int(position) + offset) % bad.size] ^= flips }
   expect bad == good or decode(bad) is none
@@ -45,4 +48,24 @@ test "a right checksum doesn't excuse another kind of file" {
   expect decode(with_checksum(concat([heading, body]))) == chase_of("196", 1)
   expect decode(with_checksum(concat([heading, body, "x"]))) is none
   expect decode(with_checksum(body)) is none
+}
+
+test "a survey reads back as it was saved" (first: u32, more: u8, digits: u8, steps: u8) {
+  survey = survey_of(first, Int(first) + more, digits, 10 * Int(steps))
+  loaded = decode(encode(survey)) else panic("it was refused")
+  expect loaded == survey and encode(loaded) == encode(survey)
+}
+
+test "a right checksum doesn't excuse a survey of what isn't a number" {
+  file = encode(survey_of(55, 55, 9, 0))
+  good = file[..file.size - checksum_size]
+  expect decode(with_checksum(good.replace([0x55], [0x56]))) == survey_of(56, 56, 9, 0)
+  expect decode(with_checksum(good.replace([0x55], [0x5a]))) is none
+}
+
+test "a checkpoint from before there were surveys still opens" {
+  hex = "84415ff461766b019d82019d92b618281fffffffffffffff7fe9019601eb0233"
+    + "49735004536152301300000000000018282e3b4cb1"
+  expect decode(concat(["reverse-and-add checkpoint\n", codec.from_hex(hex) else panic("not hex")]))
+    == chase_of("196", 40)
 }

@@ -1,22 +1,22 @@
-// Keeps a chase in a file. Every write replaces the file whole, so a crash can't leave half of one.
+// Keeps a job in a file. Every write replaces the file whole, so a crash can't leave half of one.
 import error
 import io
-import ./chase { Chase }
 import ./checkpoint
+import ./job { Job }
 
-// Never overwrites, so repeating a `start` command can't wipe out the progress that it made.
-pub fn create(path: Path, chase: Chase) {
+// Never overwrites, so repeating a command can't wipe out the progress that it made.
+pub fn create(path: Path, job: Job) {
   claim never uses files except [io.save_new]
-  claim before io.save_new(to, file, _) { to == path and checkpoint.decode(file) == chase }
+  claim before io.save_new(to, file, _) { to == path and checkpoint.decode(file) == job }
   claim if succeeds { io.save_new returned _ }
 
-  proof checkpoint.a_chase_reads_back(chase)
-  io.save_new(path, checkpoint.encode(chase)) catch io.Error { reason: :exists, .. } {
+  proof checkpoint.a_job_reads_back(job)
+  io.save_new(path, checkpoint.encode(job)) catch io.Error { reason: :exists, .. } {
     fail error.other("{path} already exists, so resume it or choose another name")
   }
 }
 
-pub fn load(path: Path) -> Chase {
+pub fn load(path: Path) -> Job {
   claim if succeeds {
     any io.read(from, _) returned file { from == path and checkpoint.decode(file) == result }
   }
@@ -26,52 +26,76 @@ pub fn load(path: Path) -> Chase {
 
 // Another run may have written the file since this one read it, so look before replacing it.
 // Runs take turns, and this fails if its turn hasn't come within `wait`.
-pub fn save(path: Path, chase: Chase, wait: Duration = forever) {
+pub fn save(path: Path, job: Job, wait: Duration = forever) {
   claim never uses files except [io.update]
   claim if succeeds { io.update(path: path) returned _ }
 
   io.update(path, wait: wait, contents => {
-    claim if succeeds { replacement(contents, chase) == result }
+    claim if succeeds { replacement(contents, job) == result }
 
-    replacement(contents, chase) else fail error.other("{path} now holds a different chase")
+    replacement(contents, job) else fail clash(path, contents, job)
   })
 }
 
-// Returns what the file should hold once the chase is saved, or none if it has another chase.
-fn replacement(contents: [u8]?, chase: Chase) -> List<u8>? {
-  // What's written can be resumed, and loses neither this run's steps nor the file's.
+fn clash(path: Path, contents: [u8]?, job: Job) -> error.Error {
+  holds_survey = contents is some(file) and checkpoint.decode(file) is some(:survey(_))
+  match (holds_survey, job is :survey(_)) {
+    (false, false) => error.other("{path} now holds a different chase")
+    (false, true) => error.other("{path} now holds a chase")
+    (true, false) => error.other("{path} now holds a survey")
+    (true, true) => error.other("{path} now holds a different survey")
+  }
+}
+
+// `kept` is the same chase or survey as `job`, and has come at least as far.
+spec fn has_progress_of(kept: Job, job: Job) -> Bool {
+  match job {
+    :chase(chase) =>
+      kept is :chase(later) and later.start == chase.start and later.steps >= chase.steps
+    :survey(survey) => {
+      :survey(later) = kept else return false
+      gain = later.findings.palindromes
+        + later.findings.candidates
+        - (survey.findings.palindromes + survey.findings.candidates)
+      later.plan == survey.plan
+        and (gain > 0
+          or (gain == 0 and (later.current?.steps else 0) >= (survey.current?.steps else 0)))
+    }
+  }
+}
+
+// Returns what the file should hold once the job is saved, or none if it has another job.
+fn replacement(contents: [u8]?, job: Job) -> List<u8>? {
+  // What's written can be resumed, and loses neither this run's progress nor the file's.
   claim if result is some(file) {
-    checkpoint.decode(file) is some(kept)
-      and kept.start == chase.start
-      and kept.steps >= chase.steps
+    checkpoint.decode(file) is some(kept) and has_progress_of(kept, job)
   }
 
   claim if result is some(file)
       and contents is some(earlier)
       and checkpoint.decode(earlier) is some(saved) {
-    checkpoint.decode(file) is some(kept)
-      and kept.start == saved.start
-      and kept.steps >= saved.steps
+    checkpoint.decode(file) is some(kept) and has_progress_of(kept, saved)
   }
 
-  // Nor is it made up: it's this very chase, or else what the file had, if that's further on.
+  // Nor is it made up: it's this very job, or else what the file had, if that's further on.
   claim if result is some(file) {
     checkpoint.decode(file) is some(kept)
-      and (kept == chase
-        or (kept.steps > chase.steps and contents is some(earlier) and file == earlier))
+      and (identical(kept, job)
+        or (not has_progress_of(job, kept) and contents is some(earlier) and file == earlier))
   }
 
   claim if result is none {
     contents is some(earlier)
       and checkpoint.decode(earlier) is some(saved)
-      and saved.start != chase.start
+      and not has_progress_of(saved, job)
+      and not has_progress_of(job, saved)
   }
 
   if contents is some(file) and checkpoint.decode(file) is some(saved) {
-    if saved.start != chase.start { return none }
-    if saved.steps > chase.steps { return copy file }
+    if not saved.is_same_as(job) { return none }
+    if saved.is_ahead_of(job) { return copy file }
   }
 
-  proof checkpoint.a_chase_reads_back(chase)
-  checkpoint.encode(chase)
+  proof checkpoint.a_job_reads_back(job)
+  checkpoint.encode(job)
 }

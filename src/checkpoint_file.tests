@@ -1,13 +1,14 @@
 import system { FakeDisk }
-import ./chase { Limits }
+import ./chase { Chase, Limits }
 import ./number { Number }
+import ./samples { survey_of }
 
 with Fs, Disk, FileInfo, FileControl = FakeDisk.new()
 
-fn chase_of(start: Str, steps: Int) -> Chase {
+fn chase_of(start: Str, steps: Int) -> Job {
   var chase = Chase.new(Number.parse(start) else panic("not a number"), Limits { steps })
   chase.advance(Int.max_value())
-  chase
+  :chase(chase)
 }
 
 test "a checkpoint never goes backward" {
@@ -24,6 +25,28 @@ test "a save doesn't replace a different chase" {
 
 test "a save repairs a file that was damaged during the run" {
   io.save("saved", "noise")
-  save("saved", chase_of("196", 40))
-  expect load("saved") == chase_of("196", 40)
+  job = each(chase_of("196", 40), survey_of(190, 200, 9, 30))
+  save("saved", job)
+  expect load("saved") == job
+}
+
+test "a survey's checkpoint only goes forward, even within one number's chase" {
+  steps = each(0..60)
+  (earlier, later) = (survey_of(190, 200, 9, steps), survey_of(190, 200, 9, steps + 1))
+  for job in [earlier, later, earlier] { save("saved", job) }
+  expect load("saved") == later
+}
+
+test "a survey neither replaces another job, nor is replaced by one" {
+  survey = survey_of(196, 200, 9, each(0, 99))
+  other = each(
+    chase_of("196", 5),
+    survey_of(195, 200, 9, 5),
+    survey_of(196, 201, 9, 5),
+    survey_of(196, 200, 10, 5),
+  )
+  (saved, job) = each((survey, other), (other, survey))
+  create("saved", saved)
+  expect save("saved", job) fails error.Error { .. }
+  expect load("saved") == saved
 }

@@ -4,12 +4,14 @@ import error
 import io
 import sockets
 import unix
-import ./chase { Chase, Count, Limits, batch_steps, legs_join_up }
+import ./chase { Chase, Count, Limits, batch_steps }
 import ./checkpoint_file
+import ./job { Job, legs_join_up }
 import ./number { Number }
 import ./pencil { written }
 import ./progress
 import ./report
+import ./surveyor { Surveyor }
 
 // No file is written but by these two, which don't replace saved progress.
 claim never uses files except [files.read, checkpoint_file.create, checkpoint_file.save]
@@ -107,30 +109,44 @@ fn print_number(number: Number) {
   io.write_stdout("\n")
 }
 
-// One run of a chase, from where it was started or resumed.
-type Session { chase: Chase, checkpoint: Path?, save_every: Duration, display: progress.Display }
+fn print_result(job: Job) {
+  claim before print_number(number) { job is :chase(chase) and chase.number == number }
+  claim if succeeds and job is :chase(_) { print_number returned _ }
+
+  match job {
+    :chase(chase) => print_number(chase.number)
+    :survey(survey) => io.write_stdout(survey.findings.report())
+  }
+}
+
+// One run of a job, from where it was started or resumed.
+type Session { job: Job, checkpoint: Path?, save_every: Duration, display: progress.Display }
 
 // Returns what to tell the user if it fails.
 fn Session.try_to_save(self) -> Text? {
   path = try @checkpoint
-  checkpoint_file.save(path, @chase, max_save_wait) catch e {
-    return "marathon: step {@chase.steps} wasn't saved: {e}"
+  checkpoint_file.save(path, @job, max_save_wait) catch e {
+    return "marathon: {report.unsaved(@job)} wasn't saved: {e}"
   }
 
   none
 }
 
-// Advances the chase until it's over, or until a signal comes, which is returned.
+// Advances the job until it's over, or until a signal comes, which is returned.
 fn Session.keep_going(edit self, signals: sockets.SignalQueue) -> unix.SignalKind? {
-  claim (old @chase).leads_to(@chase)
-  claim (result is none) == @chase.is_over()
+  claim (old @job).leads_to(@job)
+  claim (result is none) == @job.is_over()
 
-  var last_saved = Clock.monotonic()
+  var last_saved = Clock.monotonic(), surveyor = Surveyor.new()
   loop {
-    spec earlier = @chase
-    @chase.advance(batch_steps(@chase.number), cores.count())
-    proof legs_join_up(old @chase, earlier, @chase)
-    if @chase.ending() is not none { return none }
+    spec earlier = @job
+    match edit @job {
+      :chase(chase) => chase.advance(batch_steps(chase.number), cores.count())
+      :survey(survey) => surveyor.advance(edit survey, cores.count())
+    }
+
+    proof legs_join_up(old @job, earlier, @job)
+    if @job.is_over() { return none }
     if signals.next(wait: 0s) is some(signal) { return signal }
 
     if Clock.monotonic() - last_saved >= @save_every {
@@ -139,28 +155,28 @@ fn Session.keep_going(edit self, signals: sockets.SignalQueue) -> unix.SignalKin
       last_saved = Clock.monotonic()
     }
 
-    @display.update(@chase)
+    @display.update(@job)
   }
 }
 
 // Returns the exit code.
-fn run_chase(take chase: Chase, checkpoint: Path?, run: Run) -> u8 {
-  claim before checkpoint_file.save(_, saved, _) { chase.leads_to(saved) }
-  claim before report.conclusion(last) { chase.leads_to(last) }
-  claim before print_number(number) {
-    any report.conclusion(last) returned _ { last.is_over() and last.number == number }
+fn run_job(take job: Job, checkpoint: Path?, run: Run) -> u8 {
+  claim before checkpoint_file.save(_, saved, _) { job.leads_to(saved) }
+  claim before report.conclusion(last) { job.leads_to(last) }
+  claim before print_result(printed) {
+    any report.conclusion(last) returned _ { last.is_over() and identical(last, printed) }
   }
 
   // Success means that the end was printed, and saved if there's a checkpoint.
   claim if succeeds and result == 0 {
-    print_number returned _
+    print_result returned _
       and if checkpoint is some(path) {
         any checkpoint_file.save(to, saved, _) returned _ { to == path and saved.is_over() }
       }
   }
 
-  display = progress.Display.new(chase, run.quiet)
-  var session = Session { chase, checkpoint, save_every: run.save_every, display }
+  display = progress.Display.new(job, run.quiet)
+  var session = Session { job, checkpoint, save_every: run.save_every, display }
 
   // Signals are queued until the last save is done, so that a second Ctrl-C can't spoil it.
   (signal, save_failure) = sockets.receive_signals([:int, :term, :hup], signals => {
@@ -176,56 +192,67 @@ fn run_chase(take chase: Chase, checkpoint: Path?, run: Run) -> u8 {
 
   session.display.clear()
   if save_failure is some(failure) { io.print_error(failure) }
-  io.print_error(report.conclusion(session.chase))
+  io.print_error(report.conclusion(session.job))
   if signal is some(kind) { return kind.exit_code() }
 
-  print_number(session.chase.number)
+  print_result(session.job)
   if save_failure is none { 0 } else { 1 }
 }
 
 fn start(typed: Text?, options: Start) -> u8 {
-  claim before run_chase(first, _, _) {
-    first.steps == 0
+  claim before run_job(job, _, _) {
+    job is :chase(first)
+      and first.steps == 0
       and first.limits == (options.run.limits() else Limits { digits: 1_000_000 })
       and any starting_number returned number { first.start == number and first.number == number }
   }
 
-  claim before run_chase(first, file, _) {
+  claim before run_job(first, file, _) {
     (file is none) == (options.checkpoint is none)
       and if file is some(path) { checkpoint_file.create(path, first) returned _ }
   }
 
   limits = options.run.limits() else Limits { digits: marathon_digits }
-  chase = Chase.new(starting_number(typed, options.from), limits)
+  job = Job.chase(Chase.new(starting_number(typed, options.from), limits))
   checkpoint = options.checkpoint?.path()
-  if checkpoint is some(path) { checkpoint_file.create(path, chase) }
-  run_chase(chase, checkpoint, options.run)
+  if checkpoint is some(path) { checkpoint_file.create(path, job) }
+  run_job(job, checkpoint, options.run)
 }
 
 fn resume(checkpoint: Path, run: Run) -> u8 {
-  claim before run_chase(first, file, _) {
+  claim before run_job(first, file, _) {
     file == checkpoint and any checkpoint_file.load(from) returned saved {
-      from == checkpoint and first == Chase { ..saved, limits: run.limits() else saved.limits }
+      from == checkpoint and match saved {
+        :chase(chase) => first == :chase(Chase { ..chase, limits: run.limits() else chase.limits })
+        :survey(_) => identical(first, saved)
+      }
     }
   }
 
-  var chase = checkpoint_file.load(checkpoint)
-  if run.limits() is some(limits) { chase.limits = limits }
+  var job = checkpoint_file.load(checkpoint)
+  if run.limits() is some(limits) {
+    match edit job {
+      :chase(chase) => chase.limits = limits
+      :survey(_) => fail Misuse { message: "a survey can't be resumed with --steps or --digits" }
+    }
+  }
 
   // This records any new limits, and finds out before the work whether it can be saved.
-  checkpoint_file.save(checkpoint, chase)
-  run_chase(chase, checkpoint, run)
+  checkpoint_file.save(checkpoint, job)
+  run_job(job, checkpoint, run)
 }
 
 fn show(checkpoint: Path) -> u8 {
   claim never uses files except [files.read]
-  claim before print_number(number) {
-    any checkpoint_file.load(from) returned saved { from == checkpoint and saved.number == number }
+  claim before print_result(printed) {
+    any checkpoint_file.load(from) returned saved {
+      from == checkpoint and identical(saved, printed)
+    }
   }
 
-  chase = checkpoint_file.load(checkpoint)
-  io.print_error(report.standing(chase))
-  print_number(chase.number)
+  job = checkpoint_file.load(checkpoint)
+  io.print_error(report.standing(job))
+  print_result(job)
   0
 }
 

@@ -1,6 +1,7 @@
 // These tests run the real main on a simulated machine.
 import ./checkpoint
-import ./samples { random_digits }
+import ./samples { random_digits, survey_of }
+import ./schoolbook
 import server/scenarios {
   CommandResult, HostProcess, check_all_or_nothing, check_concurrent, power_loss, read_file_bytes,
   run_command, set_disk_fault, start_command, write_file,
@@ -169,8 +170,11 @@ const long_chase = "start 196 --digits 5000"
 
 fn saved_steps() -> Int {
   file = read_file_bytes("saved") else return 0
-  chase = checkpoint.decode(file) else panic("a checkpoint was seen half written")
-  chase.steps
+  job = checkpoint.decode(file) else panic("a checkpoint was seen half written")
+  match job {
+    :chase(chase) => chase.steps
+    :survey(survey) => survey.position().1
+  }
 }
 
 fn start_long_chase() -> HostProcess {
@@ -318,5 +322,39 @@ test "progress is a line at a time in a log, redrawn on a terminal, and absent i
     process = start_command("{command} c", has_terminal: true)
     expect process.wait_for_exit(10m) == 0
     expect process.terminal_output().contains(" left\x1b[?7h\r\x1b[K{conclusion}")
+  })
+}
+
+test "show reports a survey's finished numbers, and resume reports them all" with scenarios {
+  (steps, finished, standing) = each(
+    (0, 0, "has finished 0 numbers, and 0 steps of the next"),
+    (1, 0, "has finished 0 numbers, and 1 step of the next"),
+    (9, 1, "has finished 1 number, and 5 steps of the next"),
+    (9999, 106, "is complete after 106 numbers"),
+  )
+  with_tool(() => {
+    write_file("saved", checkpoint.encode(survey_of(195, 300, 20, steps)))
+    expect run_command("show saved") == CommandResult {
+      stdout: schoolbook.survey_report(195, finished, 20),
+      stderr: "The survey of 195 to 300, with a limit of 20 digits, {standing}.\n",
+    }
+
+    for command in ["resume saved", "show saved", "resume saved"] {
+      expect run_command(command) == CommandResult {
+        stdout: schoolbook.survey_report(195, 106, 20),
+        stderr: "The survey of 195 to 300, with a limit of 20 digits, is complete after 106 numbers.\n",
+      }
+    }
+  })
+}
+
+test "a survey can't be resumed with a limit" with scenarios {
+  file = checkpoint.encode(survey_of(195, 300, 20, each(9, 9999)))
+  with_tool(() => {
+    write_file("saved", file)
+    for limit in ["--steps 500", "--digits 20"] {
+      result = run_command("resume saved {limit}")
+      expect result.exit_code == 2 and result.stdout == "" and read_file_bytes("saved") == file
+    }
   })
 }

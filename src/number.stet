@@ -1,6 +1,7 @@
 // A whole number of any length, packed sixteen decimal digits to a word.
 part proofs/number
 
+import bytes { Bytes }
 import ./leap { leap, longest_leap }
 import ./packing { are_words_of, digits_of, window }
 import ./pencil {
@@ -17,6 +18,8 @@ const nines: u64 = 0x9999_9999_9999_9999
 // The lowest word comes first.
 pub type Number { pub readonly words: List<u64> } where words.size > 0
   claim are_valid(@words)
+
+pub Number is Bytes
 
 // The digits are decimal, and the top word isn't 0 unless it's the only one.
 pub spec fn are_valid(words: [u64]) -> Bool {

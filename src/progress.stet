@@ -1,9 +1,10 @@
-// Shows how far a chase has come. A step costs more as the number grows, so progress is measured
-// in digits added and not in steps.
+// Shows how far a job has come. A step costs more as the number grows, so a chase's progress is
+// measured in digits added and not in steps. A survey's is measured in numbers.
 import exec
 import net
 import tasks
 import ./chase { Chase }
+import ./job { Job }
 
 // This is 196's average, and others are close. It only feeds estimates.
 const digits_gained_per_step = 0.414
@@ -32,13 +33,42 @@ fn rough_time(estimate: F64) -> Text {
   "{seconds / 86_400}d {seconds / 3600 % 24}h"
 }
 
+// Returns the work that's done and the work that's left.
+fn work(job: Job) -> (F64, F64) {
+  match job {
+    :chase(chase) => (work_done(chase), work_left(chase))
+    :survey(survey) => {
+      finished = F64(survey.findings.surveyed())
+      chase = survey.current else return (finished, 0.0)
+      part = if chase.steps == 0 {
+        0.0
+      } else {
+        work_done(chase) / (work_done(chase) + work_left(chase))
+      }
+
+      (finished + part, survey.plan.last.rough_distance_from(chase.start) + 1.0 - part)
+    }
+  }
+}
+
+fn position(job: Job) -> Text {
+  match job {
+    :chase(chase) =>
+      "step {chase.steps.with_commas()}  {chase.number.digit_count().with_commas()} digits"
+    :survey(survey) => {
+      (finished, steps) = survey.position()
+      next = if steps > 0 { "  next at step {steps.with_commas()}" } else { "" }
+      "{finished.with_commas()} surveyed{next}"
+    }
+  }
+}
+
 // `speed` is this run's work per second.
-fn status_line(chase: Chase, speed: F64) -> Text {
-  (done, left) = (work_done(chase), work_left(chase))
+fn status_line(job: Job, speed: F64) -> Text {
+  (done, left) = work(job)
   percent = (100.0 * done / (done + left)).to_int_clamped(0, 99)
   bar = "#".repeat((percent * bar_width + 50) / 100).pad_end(bar_width, '-')
-  position = "step {chase.steps.with_commas()}  {chase.number.digit_count().with_commas()} digits"
-  "[{bar}] {"{percent}".pad_start(2)}%  {position}  {rough_time(left / speed)} left"
+  "[{bar}] {"{percent}".pad_start(2)}%  {position(job)}  {rough_time(left / speed)} left"
 }
 
 pub table Style | interval: Duration {
@@ -56,7 +86,7 @@ pub type Display {
   is_on_screen: Bool = false,
 }
 
-pub fn Display.new(chase: Chase, is_quiet: Bool) -> Display {
+pub fn Display.new(job: Job, is_quiet: Bool) -> Display {
   style: Style = if is_quiet {
     :silent
   } else if Terminal.is_terminal(:error) {
@@ -67,7 +97,7 @@ pub fn Display.new(chase: Chase, is_quiet: Bool) -> Display {
 
   stream = if Exec.standard_stream(:error) is :ok(opened) { some(opened) } else { none }
   now = Clock.monotonic()
-  Display { style, stream, began: now, work_at_start: work_done(chase), last_shown: now }
+  Display { style, stream, began: now, work_at_start: work(job).0, last_shown: now }
 }
 
 // Text that can't be written, or that nobody is reading, is no reason to stop, so it's dropped.
@@ -80,13 +110,13 @@ fn Display.write(self, text: Str) {
   _ = Stderr.write(text)
 }
 
-// Shows a chase that isn't over, if it's time to.
-pub fn Display.update(edit self, chase: Chase) {
+// Shows a job that isn't over, if it's time to.
+pub fn Display.update(edit self, job: Job) {
   now = Clock.monotonic()
   if now - @last_shown < @style.interval { return }
 
   @last_shown = now
-  line = status_line(chase, (work_done(chase) - @work_at_start) / (now - @began).float_seconds())
+  line = status_line(job, (work(job).0 - @work_at_start) / (now - @began).float_seconds())
   @is_on_screen = @style == :redrawn
 
   // Wrapping is turned off for the line, or a narrow terminal would scroll at every redraw.

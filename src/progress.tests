@@ -1,10 +1,12 @@
 import ./chase { Limits }
+import ./findings { Findings }
 import ./number { Number }
+import ./survey { Plan, Survey }
 
-fn chase_at(steps: Int, digits: Int, limits: Limits) -> Chase {
+fn chase_at(steps: Int, digits: Int, limits: Limits) -> Job {
   start = Number.parse("196") else panic("not a number")
   number = Number.parse("7".repeat(digits)) else panic("not a number")
-  Chase { start, limits, steps, number }
+  :chase(Chase { start, limits, steps, number })
 }
 
 test "half of the digits is a quarter of the work" {
@@ -20,6 +22,26 @@ test "the nearer limit sets the estimate" {
 test "a limit that's out of reach can still be shown" {
   expect status_line(chase_at(1, 3, Limits {}), 1.0)
     == "[----------------]  0%  step 1  3 digits  over a year left"
+}
+
+fn survey_at_196(first: Int, last: Str, steps: Int, digits: Int) -> Job {
+  :chase(current) = chase_at(steps, digits, Limits { digits: 10_000 }) else panic("it's a chase")
+  plan = Plan {
+    first: Number.parse("{first}") else panic("not a number"),
+    last: Number.parse(last) else panic("not a number"),
+    digits: 10_000,
+  }
+
+  :survey(Survey { plan, findings: Findings { palindromes: 196 - first }, current })
+}
+
+test "a survey's progress counts its numbers, and the part of a long chase that's done" {
+  expect status_line(survey_at_196(96, "495", 0, 3), 10.0)
+    == "[####------------] 25%  100 surveyed  30s left"
+  expect status_line(survey_at_196(196, "196", 12_080, 5000), 0.1)
+    == "[####------------] 25%  0 surveyed  next at step 12,080  8s left"
+  expect status_line(survey_at_196(1, "9".repeat(400), 0, 3), 10.0)
+    == "[----------------]  0%  195 surveyed  over a year left"
 }
 
 expect rough_time(0.2) == "1s" and rough_time(59.5) == "1m 0s"

@@ -1,6 +1,8 @@
 // The words that the program shows to its user.
 import ./chase { Chase }
+import ./job { Job }
 import ./number { Number }
+import ./survey { Survey }
 
 // Shortens a number that has more than `max_digits` digits to its two ends.
 pub fn abbreviated(number: Number, max_digits: Int) -> Text {
@@ -15,8 +17,15 @@ fn counted(count: Int, noun: Str) -> Text {
   "{count.with_commas()} {noun}{if count == 1 { "" } else { "s" }}"
 }
 
-// Says where a chase stands.
-pub fn standing(chase: Chase) -> Text {
+// Says where a job stands.
+pub fn standing(job: Job) -> Text {
+  match job {
+    :chase(chase) => chase_standing(chase)
+    :survey(survey) => survey_standing(survey)
+  }
+}
+
+fn chase_standing(chase: Chase) -> Text {
   start = abbreviated(chase.start, 30)
   size = counted(chase.number.digit_count(), "digit")
   steps = counted(chase.steps, "step")
@@ -27,12 +36,30 @@ pub fn standing(chase: Chase) -> Text {
   "{start} has {size} after {steps}, and no palindrome yet."
 }
 
+fn survey_standing(survey: Survey) -> Text {
+  range = "{abbreviated(survey.plan.first, 30)} to {abbreviated(survey.plan.last, 30)}"
+  subject = "The survey of {range}, with a limit of {counted(survey.plan.digits, "digit")},"
+  numbers = counted(survey.findings.surveyed(), "number")
+  chase = survey.current else return "{subject} is complete after {numbers}."
+  "{subject} has finished {numbers}, and {counted(chase.steps, "step")} of the next."
+}
+
 // Says why a run stopped, and where.
-pub fn conclusion(chase: Chase) -> Text {
-  ending = chase.ending() else return "Interrupted. {standing(chase)}"
-  match ending {
-    :palindrome => standing(chase)
-    :step_limit => "Reached the step limit. {standing(chase)}"
-    :digit_limit => "Reached the digit limit. {standing(chase)}"
+pub fn conclusion(job: Job) -> Text {
+  if not job.is_over() { return "Interrupted. {standing(job)}" }
+
+  :chase(chase) = job else return standing(job)
+  match chase.ending() {
+    some(:step_limit) => "Reached the step limit. {standing(job)}"
+    some(:digit_limit) => "Reached the digit limit. {standing(job)}"
+    else => standing(job)
+  }
+}
+
+// Names what a save would have kept.
+pub fn unsaved(job: Job) -> Text {
+  match job {
+    :chase(chase) => "step {chase.steps}"
+    :survey(_) => "the survey"
   }
 }

@@ -1,5 +1,8 @@
-// Numbers for the tests to work on.
+// Numbers and surveys for the tests to work on.
 import random
+import ./job { Job }
+import ./number { Number }
+import ./survey { Plan, Survey }
 
 pub table Mix | digits: Str {
   uniform     | "0123456789"
@@ -21,3 +24,17 @@ pub fn late_palindrome() -> Text { "1186060307891929990{"0".repeat(9000)}1186060
 
 // This is ordinary until step 279, when a carry runs through nearly all of it. A search found it.
 pub fn late_long_carry() -> Text { "10004589".repeat(1625) }
+
+fn number(value: Int) -> Number { Number.parse("{value}") else panic("not a number") }
+
+// Returns a survey whose chases have taken this many steps between them, or else are all over.
+pub fn survey_of(first: Int, last: Int, digits: Int, steps: Int) -> Job {
+  var survey = Survey.new(Plan { first: number(first), last: number(last), digits })
+  for _ in 0..steps {
+    var chase = survey.current else break
+    chase.advance(1)
+    survey.catch_up(chase)
+  }
+
+  :survey(survey)
+}

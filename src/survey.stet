@@ -1,4 +1,5 @@
 // A survey judges each number in a range by its chase.
+import bytes { Bytes }
 import ./chase { Chase, Count, Limits }
 import ./findings { Findings }
 import ./number { Number }
@@ -15,6 +16,8 @@ pub data Survey {
   current: Chase?,     // of the number after those, if there is one
 }
 
+pub Survey is Bytes { is_saved = true }
+
 pub fn Survey.new(plan: Plan) -> Survey {
   require not plan.first.is_above(plan.last)
 
@@ -22,6 +25,9 @@ pub fn Survey.new(plan: Plan) -> Survey {
 }
 
 pub fn Survey.is_over(self) -> Bool { @current is none }
+
+// How many numbers are finished, and how many steps of the next.
+pub fn Survey.position(self) -> (Int, Int) { (@findings.surveyed(), @current?.steps else 0) }
 
 // Takes a later state of the current chase. If that's over, the next number's chase begins.
 pub fn Survey.catch_up(edit self, take chase: Chase) {

@@ -1,0 +1,43 @@
+// A job is what a run works on and a checkpoint holds.
+import ./chase { Chase }
+import ./survey { Survey }
+
+pub type Job = chase(Chase) | survey(Survey)
+
+pub fn Job.is_over(self) -> Bool {
+  match self {
+    :chase(chase) => chase.ending() is not none
+    :survey(survey) => survey.is_over()
+  }
+}
+
+// Whether the two are states of one job. A chase can be given new limits, but a survey can't.
+pub fn Job.is_same_as(self, other: Job) -> Bool {
+  match self {
+    :chase(chase) => other is :chase(rival) and chase.start == rival.start
+    :survey(survey) => other is :survey(rival) and survey.plan == rival.plan
+  }
+}
+
+pub fn Job.is_ahead_of(self, other: Job) -> Bool {
+  match self {
+    :chase(chase) => other is :chase(rival) and chase.steps > rival.steps
+    :survey(survey) => other is :survey(rival) and survey.position() > rival.position()
+  }
+}
+
+pub spec fn Job.leads_to(self, later: Job) -> Bool {
+  match self {
+    :chase(chase) => later is :chase(reached) and chase.leads_to(reached)
+    :survey(survey) => later is :survey(reached) and reached.plan == survey.plan
+  }
+}
+
+pub proof fn legs_join_up(first: Job, middle: Job, last: Job) {
+  require first.leads_to(middle), middle.leads_to(last)
+  claim first.leads_to(last)
+
+  if first is :chase(a) and middle is :chase(b) and last is :chase(c) {
+    chase.legs_join_up(a, b, c)
+  }
+}
