@@ -11,6 +11,7 @@ import ./number { Number }
 import ./pencil { written }
 import ./progress
 import ./report
+import ./survey { Plan, Survey }
 import ./surveyor { Surveyor }
 
 // No file is written but by these two, which don't replace saved progress.
@@ -28,11 +29,13 @@ const max_piece_size = 32 * 1024
 const max_save_wait = 5s
 
 // Adds a number to its own reversal until it makes a palindrome or meets a limit. A new chase with
-// no limit stops at a million digits. The last number goes to standard output.
+// no limit stops at a million digits. The last number, or a survey's report, goes to standard
+// output.
 type Command =
-  | start(number: Text?, Start)        // begin a new chase
-  | resume(checkpoint: cli.File, Run)  // carry on from a checkpoint, to its own limits or new ones
-  | show(checkpoint: cli.File)         // print a checkpoint's number and step count
+  | start(number: Text?, Start)  // begin a new chase
+  | survey(first: Text, last: Text, SurveyOptions)  // chase each number in a range
+  | resume(checkpoint: cli.File, Run)  // carry on from a checkpoint; a chase can take new limits
+  | show(checkpoint: cli.File)  // print a checkpoint's number and step count, or its report
 
 data Start {
   from: cli.File?,        // read the starting number from a file
@@ -41,21 +44,31 @@ data Start {
 }
 
 data Run {
-  steps: Count?,               // stop when the chase has taken N steps in all
-  digits: Count?,              // stop when the number has N digits
+  steps: Count?,   // stop when the chase has taken N steps in all
+  digits: Count?,  // stop when the number has N digits
+  session: SessionOptions,
+}
+
+data SurveyOptions {
+  digits: Count = 200,    // stop each chase when its number has N digits
+  checkpoint: cli.File?,  // save progress in this new file
+  session: SessionOptions,
+}
+
+data SessionOptions {
   save_every: Duration = 10s,  // the time between checkpoints
   quiet: Bool,                 // don't show progress
 }
 
 Command is cli.Cli
 Start is cli.Cli { from as "--from FILE", checkpoint as "-c --checkpoint FILE" }
+Run is cli.Cli { steps as "-s --steps N", digits as "-d --digits N" }
 
-Run is cli.Cli {
-  steps as "-s --steps N",
-  digits as "-d --digits N",
-  save_every as "--save-every TIME",
-  quiet as "-q --quiet"
+SurveyOptions is cli.Cli {
+  digits as "-d --digits N", checkpoint as "-c --checkpoint FILE"
 }
+
+SessionOptions is cli.Cli { save_every as "--save-every TIME", quiet as "-q --quiet" }
 
 // A command line that parses but makes no sense.
 type Misuse { message: LogLine }
@@ -160,7 +173,7 @@ fn Session.keep_going(edit self, signals: sockets.SignalQueue) -> unix.SignalKin
 }
 
 // Returns the exit code.
-fn run_job(take job: Job, checkpoint: Path?, run: Run) -> u8 {
+fn run_job(take job: Job, checkpoint: Path?, options: SessionOptions) -> u8 {
   claim before checkpoint_file.save(_, saved, _) { job.leads_to(saved) }
   claim before report.conclusion(last) { job.leads_to(last) }
   claim before print_result(printed) {
@@ -175,8 +188,8 @@ fn run_job(take job: Job, checkpoint: Path?, run: Run) -> u8 {
       }
   }
 
-  display = progress.Display.new(job, run.quiet)
-  var session = Session { job, checkpoint, save_every: run.save_every, display }
+  display = progress.Display.new(job, options.quiet)
+  var session = Session { job, checkpoint, save_every: options.save_every, display }
 
   // Signals are queued until the last save is done, so that a second Ctrl-C can't spoil it.
   (signal, save_failure) = sockets.receive_signals([:int, :term, :hup], signals => {
@@ -216,7 +229,21 @@ fn start(typed: Text?, options: Start) -> u8 {
   job = Job.chase(Chase.new(starting_number(typed, options.from), limits))
   checkpoint = options.checkpoint?.path()
   if checkpoint is some(path) { checkpoint_file.create(path, job) }
-  run_job(job, checkpoint, options.run)
+  run_job(job, checkpoint, options.run.session)
+}
+
+fn range_end(typed: Str) -> Number {
+  Number.parse(typed) else fail Misuse { message: "FIRST and LAST can only have the digits 0 to 9" }
+}
+
+fn start_survey(first: Str, last: Str, options: SurveyOptions) -> u8 {
+  plan = Plan { first: range_end(first), last: range_end(last), digits: options.digits }
+  if plan.first.is_above(plan.last) { fail Misuse { message: "FIRST can't be above LAST" } }
+
+  job = Job.survey(Survey.new(plan))
+  checkpoint = options.checkpoint?.path()
+  if checkpoint is some(path) { checkpoint_file.create(path, job) }
+  run_job(job, checkpoint, options.session)
 }
 
 fn resume(checkpoint: Path, run: Run) -> u8 {
@@ -239,7 +266,7 @@ fn resume(checkpoint: Path, run: Run) -> u8 {
 
   // This records any new limits, and finds out before the work whether it can be saved.
   checkpoint_file.save(checkpoint, job)
-  run_job(job, checkpoint, run)
+  run_job(job, checkpoint, run.session)
 }
 
 fn show(checkpoint: Path) -> u8 {
@@ -259,6 +286,7 @@ fn show(checkpoint: Path) -> u8 {
 fn dispatch(command: Command) -> u8 {
   match command {
     :start(typed, options) => start(typed, options)
+    :survey(first, last, options) => start_survey(first, last, options)
     :resume(checkpoint, run) => resume(checkpoint.path(), run)
     :show(checkpoint) => show(checkpoint.path())
   }

@@ -52,6 +52,13 @@ test "a command line that makes no sense is refused" with scenarios {
       ("start 196 --from lines", "either a NUMBER or --from FILE"),
       ("start -196", "only have the digits 0 to 9"),
       ("start 196 --steps -1", "can't be negative"),
+      ("survey 10 9", "FIRST can't be above LAST"),
+      ("survey 10 009", "FIRST can't be above LAST"),
+      ("survey -1 9", "only have the digits 0 to 9"),
+      ("survey 1 1,000", "only have the digits 0 to 9"),
+      ("survey 1", "LAST"),
+      ("survey 1 9 --steps 5", "--steps"),
+      ("survey 1 9 --digits -1", "can't be negative"),
     ] {
       result = run_command(arguments)
       expect result.exit_code == 2 and result.stdout == "" and result.stderr.contains(message)
@@ -114,12 +121,13 @@ test "show says where a chase stands" with scenarios {
 }
 
 test "a damaged checkpoint is refused and left alone" with scenarios {
+  first = each("start 196 -c saved --steps 100", "survey 190 200 -c saved")
   with_tool(() => {
-    _ = run_command("start 196 -c saved --steps 100")
+    _ = run_command(first)
     var file = read_file_bytes("saved") else panic("nothing was saved")
     file[file.size - 10] ^= 1
     write_file("saved", file)
-    for command in ["resume saved -s 200", "show saved"] {
+    for command in ["resume saved -s 200", "resume saved", "show saved"] {
       expect run_command(command) == refusal("\"saved\" is damaged, or isn't a checkpoint")
     }
 
@@ -177,8 +185,8 @@ fn saved_steps() -> Int {
   }
 }
 
-fn start_long_chase() -> HostProcess {
-  process = start_command("{long_chase} -c saved --save-every 0s")
+fn start_long_chase(command: Str = long_chase) -> HostProcess {
+  process = start_command("{command} -c saved --save-every 0s")
   while saved_steps() == 0 {
     expect process.exit_code() is none
     scenarios.wait(1ms)
@@ -356,5 +364,155 @@ test "a survey can't be resumed with a limit" with scenarios {
       result = run_command("resume saved {limit}")
       expect result.exit_code == 2 and result.stdout == "" and read_file_bytes("saved") == file
     }
+  })
+}
+
+test "a survey prints its records, its seeds and its totals" with scenarios {
+  with_tool(() => {
+    expect run_command("survey 200 1000") == CommandResult {
+      stdout: """
+        record 200 1 202
+        record 208 2 1111
+        record 249 3 5115
+        record 265 5 45254
+        record 266 11 88555588
+        record 276 15 8836886388
+        record 286 23 8813200023188
+        seed 295 10
+        seed 879 2
+        surveyed 801 palindromes 789 candidates 12 threads 2
+
+        """,
+      stderr: "The survey of 200 to 1000, with a limit of 200 digits, is complete after 801 numbers.\n",
+    }
+
+    expect run_command("survey 089 101 --digits 3").stdout == """
+      record 90 1 99
+      seed 89 2
+      seed 91 1
+      seed 93 1
+      seed 94 1
+      seed 95 1
+      seed 96 1
+      seed 97 1
+      seed 99 1
+      seed 100 1
+      seed 101 1
+      surveyed 13 palindromes 2 candidates 11 threads 10
+
+      """
+
+    palindrome = "880226615529888473330265269768646444333433887733883465996765424854"
+      + "458424567699564388337788334333444646867962562033374888925516622088"
+    long = run_command("survey 1000206827388999999095748 1000206827388999999095752")
+    expect long.stdout == """
+      record 1000206827388999999095750 293 {palindrome}
+      seed 1000206827388999999095748 1
+      seed 1000206827388999999095749 1
+      seed 1000206827388999999095752 1
+      surveyed 5 palindromes 2 candidates 3 threads 3
+
+      """
+  })
+}
+
+test "a finished survey is neither overwritten nor changed, and reports again" with scenarios {
+  with_tool(() => {
+    first = run_command("survey 1 10000 --checkpoint saved")
+    expect first.exit_code == 0 and first.stdout == """
+      record 1 1 2
+      record 5 2 11
+      record 59 3 1111
+      record 69 4 4884
+      record 79 6 44044
+      record 89 24 8813200023188
+      seed 196 113
+      seed 879 72
+      seed 1997 30
+      seed 7059 33
+      seed 9999 1
+      surveyed 10000 palindromes 9751 candidates 249 threads 5
+
+      """
+
+    file = read_file_bytes("saved")
+    for command in ["survey 1 500 -c saved", "survey 1 10000 -c saved", "start 89 -c saved"] {
+      expect run_command(command)
+        == refusal("\"saved\" already exists, so resume it or choose another name")
+    }
+
+    expect run_command("resume saved --steps 500").exit_code == 2
+    expect run_command("resume saved") == first
+    expect read_file_bytes("saved") == file
+  })
+}
+
+test "whatever fails, a survey's checkpoint is the old one or the new one" with scenarios {
+  with_tool(() => {
+    write_file("saved", checkpoint.encode(survey_of(195, 200, 20, 9)))
+    check_all_or_nothing("resume saved", reads: ["show saved"])
+  })
+}
+
+test "a survey and another run at once act as if one ran after the other" with scenarios {
+  (first, second) = each(
+    ("resume saved", "resume saved"),
+    ("survey 1 9 -c new", "survey 1 8 -c new"),
+    ("survey 89 89 -c new", "start 89 -c new"),
+  )
+  with_tool(() => {
+    write_file("saved", checkpoint.encode(survey_of(195, 200, 20, 9)))
+    check_concurrent(first, second, reads: ["show saved", "show new"])
+  })
+}
+
+// 196's chase takes several batches.
+const long_survey = "survey 190 200 --digits 8000"
+
+test "a survey that's stopped in a long chase keeps its steps, and resumes" with scenarios {
+  signal: unix.SignalKind? = each(:int, :term, :hup, none)
+  with_tool(() => {
+    process = start_long_chase(long_survey)
+    if signal is some(kind) {
+      process.signal(kind)
+      expect process.wait_for_exit(1m) == Int(kind.exit_code()) and process.stdout() == ""
+      expect process.stderr() == "Interrupted. " + run_command("show saved").stderr
+    } else {
+      // A save can be seen before it's synced, so only the next one shows that it has finished.
+      seen = saved_steps()
+      while saved_steps() == seen { scenarios.wait(1ms) }
+      power_loss()
+      expect saved_steps() >= seen
+    }
+
+    expect saved_steps() > 0
+    expect run_command("show saved").stdout == run_command("survey 190 195").stdout
+    expect run_command("resume saved") == run_command(long_survey)
+  })
+}
+
+test "a run whose checkpoint is taken by another job leaves it, and still prints" with scenarios {
+  (command, rival, holding) = each(
+    (long_survey, "start 190", "a chase"),
+    (long_survey, "survey 190 200", "a different survey"),
+    (long_chase, "survey 196 196", "a survey"),
+  )
+  with_tool(() => {
+    _ = run_command("{rival} -c other")
+    file = read_file_bytes("other") else panic("nothing was saved")
+    process = start_long_chase(command)
+    write_file("saved", file)
+    expect process.wait_for_exit(1m) == 1 and read_file_bytes("saved") == file
+    expect process.stderr().contains("wasn't saved: \"saved\" now holds {holding}\n")
+    expect process.stdout() == run_command(command).stdout
+  })
+}
+
+test "a survey shows progress during a long chase, unless it's quiet" with scenarios {
+  with_tool(() => {
+    set_disk_fault(:slow(3s))
+    command = "{long_survey} --save-every 0s -c"
+    expect run_command("{command} a").stderr.contains("%  6 surveyed  next at step ")
+    expect run_command("{command} b --quiet").stderr.lines().size == 1
   })
 }
