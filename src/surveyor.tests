@@ -1,4 +1,5 @@
 import random
+import ./number { Number }
 import ./schoolbook
 
 fn number(value: i128) -> Number { Number.parse("{value}") else panic("not a number") }
