@@ -5,7 +5,7 @@ import bytes { Bytes }
 import ./leap { leap, longest_leap }
 import ./packing { are_words_of, digits_of, window }
 import ./pencil {
-  Digit, after_steps, digit_at, has_no_palindrome, is_trimmed, is_written, next, written,
+  Digit, after_steps, digit_at, has_no_palindrome, is_trimmed, is_written, next, successor, written,
 }
 import ./reversal
 import ./word { Place, digit, digits_per_word }
@@ -121,13 +121,27 @@ pub fn Number.rough_distance_from(self, lower: Number) -> F64 {
 }
 
 pub fn Number.add_one(edit self) {
+  claim @digits() == successor((old self).digits())
+
+  spec before = @words
+  spec number = @digits()
   rising = @words.find_where(packed => packed != nines) else @words.size
-  for index in 0..rising { @words[index] = 0 }
+  for index in 0..rising {
+    invariant @words.size == before.size and every at in 0..before.size {
+      @words[at] == if at < index { 0 } else { before[at] }
+    }
+
+    @words[index] = 0
+  }
+
   if rising == @words.size {
     @words.push(1)
   } else {
     @words[rising] = word.add(@words[rising], 0, 1).word
   }
+
+  proof words_count_up(before, number, rising, @words)
+  proof words_decide_the_digits(@words, successor(number))
 }
 
 // Counts the unused places in the top word.

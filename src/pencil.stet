@@ -52,6 +52,39 @@ pub spec fn has_no_palindrome(number: [Digit], steps: Int) -> Bool {
   every step in 1..steps + 1 { not is_palindrome(after_steps(number, step)) }
 }
 
+// How many nines the number ends with.
+pub spec fn last_nines(number: [Digit]) -> Int {
+  opaque
+
+  claim 0 <= result <= number.size and digit_at(number, result) != 9
+  claim every place in 0..result { digit_at(number, place) == 9 }
+
+  number.find_where(digit => digit != 9) else number.size
+}
+
+pub spec fn successor_digit(number: [Digit], place: Int) -> Digit {
+  if place < last_nines(number) { return 0 }
+  if place == last_nines(number) { digit_at(number, place) + 1 } else { digit_at(number, place) }
+}
+
+// The number plus one.
+pub spec fn successor(number: [Digit]) -> [Digit] {
+  opaque
+
+  claim result.size == max(number.size, last_nines(number) + 1)
+  claim every place in 0..result.size { result[place] == successor_digit(number, place) }
+
+  size = max(number.size, last_nines(number) + 1)
+  range_list(0, size).map(place => successor_digit(number, place))
+}
+
+// The number plus `count`.
+pub spec fn counted_on(number: [Digit], count: Int) -> [Digit] {
+  decreases count
+
+  if count <= 0 { number } else { successor(counted_on(number, count - 1)) }
+}
+
 // The text is the number's digits in ASCII, with the highest first, after any leading zeros.
 pub spec fn is_written(number: [Digit], text: [u8]) -> Bool {
   every at in 0..text.size {
@@ -128,5 +161,33 @@ proof fn low_digits_add_up(number: [Digit], count: Int) {
     low_digits_add_up(number, count - 1)
     digit_of_next(number, count - 1)
     prove digit_at(number.reversed(), count - 1) == from_top(number, count - 1)
+  }
+}
+
+pub spec fn whole_value(number: [Digit]) -> Int { value(number, number.size) }
+
+// Checks counting against ordinary arithmetic too.
+pub proof fn counting_adds(number: [Digit], count: Int) {
+  require count >= 0
+  decreases count
+  claim whole_value(counted_on(number, count)) == whole_value(number) + count
+
+  if count > 0 {
+    counting_adds(number, count - 1)
+    before = counted_on(number, count - 1)
+    low_digits_count_up(before, successor(before).size)
+  }
+}
+
+proof fn low_digits_count_up(number: [Digit], count: Int) {
+  require 0 <= count <= successor(number).size
+  decreases count
+  claim value(successor(number), count)
+      + (if count <= last_nines(number) { 10.power(count) } else { 0 })
+    == value(number, count) + 1
+
+  if count > 0 {
+    low_digits_count_up(number, count - 1)
+    prove digit_at(successor(number), count - 1) == successor_digit(number, count - 1)
   }
 }

@@ -66,3 +66,67 @@ proof fn word_is_mirrored(words: [u64], padding: Place, number: [Digit], index: 
   reversal.reversed_word_is_a_window(words, padding, number, index)
   if pencil.is_palindrome(number) { packing.palindrome_has_mirrored_windows(number, 16 * index) }
 }
+
+proof fn digits_of_nines(packed: u64) {
+  claim (packed == nines) == every k in 0..16 { digit(packed, k) == 9 } by bits
+}
+
+proof fn a_word_counts_up(packed: u64, place: Place) {
+  require word.is_decimal(packed), digit(packed, place) != 9
+  require every k in 0..16 { k >= place or digit(packed, k) == 9 }
+  claim every k in 0..16 {
+    digit(word.add(packed, 0, 1).word, k)
+      == if k < place { 0 } else if k == place { digit(packed, k) + 1 } else { digit(packed, k) }
+  } by bits
+}
+
+proof fn window_of_successor(number: [Digit], at: Int) {
+  require at >= 0
+
+  spec rising = pencil.last_nines(number) / 16
+  spec before = window(number, 16 * at)
+  spec after = if at < rising {
+    0
+  } else if at == rising {
+    word.add(before, 0, 1).word
+  } else {
+    before
+  }
+
+  claim window(successor(number), 16 * at) == after
+  claim if at <= rising { (before == nines) == (at < rising) }
+
+  digits_of_nines(before)
+  if at == rising { a_word_counts_up(before, pencil.last_nines(number) % 16) }
+  prove every k in 0..16 {
+    digit_at(successor(number), 16 * at + k) == pencil.successor_digit(number, 16 * at + k)
+  }
+
+  prove every k in 0..16 {
+    digit(after, k) == pencil.successor_digit(number, 16 * at + k)
+  }
+
+  packing.same_digits(window(successor(number), 16 * at), after)
+}
+
+proof fn words_count_up(before: [u64], number: [Digit], rising: Int, after: [u64]) {
+  require are_words_of(before, number), is_trimmed(number), 0 <= rising <= before.size
+  require every at in 0..rising { before[at] == nines }
+  require rising == before.size or before[rising] != nines
+  require after.size == max(before.size, rising + 1)
+  require after[rising]
+    == if rising == before.size { 1 } else { word.add(before[rising], 0, 1).word }
+  require every at in 0..before.size {
+    at == rising or after[at] == if at < rising { 0 } else { before[at] }
+  }
+
+  claim are_words_of(after, successor(number)) and is_trimmed(successor(number))
+
+  window_of_successor(number, rising)
+  window_of_successor(number, pencil.last_nines(number) / 16)
+  packing.window_outside(number, 16 * before.size)
+  prove rising == pencil.last_nines(number) / 16
+  prove every at in 0..after.size { after[at] == window(successor(number), 16 * at) } by {
+    window_of_successor(number, at)
+  }
+}
