@@ -83,7 +83,26 @@ pub proof fn a_changed_byte_is_refused(good: [u8], bad: [u8], at: Int, byte: u8)
 }
 
 pub proof fn a_job_reads_back(job: Job) {
-  claim decode(encode(job)) is some(loaded) and identical(loaded, job)
+  claim decode(encode(job)) == job
+
+  match job {
+    :chase(chase) => a_chase_reads_back(chase)
+    :survey(survey) => a_survey_reads_back(survey)
+  }
+}
+
+proof fn a_chase_reads_back(chase: Chase) {
+  claim decode(encode(:chase(chase))) == Job.chase(chase)
+}
+
+proof fn a_survey_reads_back(survey: Survey) {
+  claim decode(encode(:survey(survey))) == Job.survey(survey)
+
+  contents = encode_survey(survey)
+  prove contents[16] != heading.bytes[16]
+  prove contents.strip_prefix(heading) is none
+  prove contents.strip_prefix(survey_heading) is some(body) and bytes.spells(body, survey)
+  prove encode(:survey(survey))[..contents.size] == contents
 }
 
 // A chase that's saved on the way and then resumed ends just as one that's left alone.

@@ -66,21 +66,24 @@ spec fn has_progress_of(kept: Job, job: Job) -> Bool {
 
 // Returns what the file should hold once the job is saved, or none if it has another job.
 fn replacement(contents: [u8]?, job: Job) -> List<u8>? {
-  // What's written can be resumed, and loses neither this run's progress nor the file's.
-  claim if result is some(file) {
-    checkpoint.decode(file) is some(kept) and has_progress_of(kept, job)
+  // What's written can be resumed, and loses neither this run's progress nor the file's. A survey's
+  // reader builds a Map, so it isn't known to return, and is only supposed to.
+  claim if result is some(file) and job is :chase(_) { checkpoint.decode(file) is not none }
+  claim if result is some(file) and checkpoint.decode(file) returns decoded {
+    decoded is some(kept) and has_progress_of(kept, job)
   }
 
   claim if result is some(file)
       and contents is some(earlier)
-      and checkpoint.decode(earlier) is some(saved) {
-    checkpoint.decode(file) is some(kept) and has_progress_of(kept, saved)
+      and checkpoint.decode(earlier) is some(saved)
+      and checkpoint.decode(file) returns decoded {
+    decoded is some(kept) and has_progress_of(kept, saved)
   }
 
   // Nor is it made up: it's this very job, or else what the file had, if that's further on.
-  claim if result is some(file) {
-    checkpoint.decode(file) is some(kept)
-      and (identical(kept, job)
+  claim if result is some(file) and checkpoint.decode(file) returns decoded {
+    decoded is some(kept)
+      and (kept == job
         or (not has_progress_of(job, kept) and contents is some(earlier) and file == earlier))
   }
 

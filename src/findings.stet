@@ -9,7 +9,8 @@ pub data Findings {
   palindromes: Count = 0,
   candidates: Count = 0,
   records: List<Record> = [],
-  threads: Map<Number, Thread> = Map(),  // by the number that each ends on, in the order of seeds
+  threads: List<Thread> = [],
+  thread_by_end: Map<Number, Size> = Map(),  // indexes into `threads`
 }
 
 pub fn Findings.surveyed(self) -> Int { @palindromes + @candidates }
@@ -23,10 +24,11 @@ pub fn Findings.add(edit self, chase: Chase) {
     }
   } else {
     @candidates += 1
-    if edit @threads.get(chase.number) is some(thread) {
-      thread.members += 1
+    if @thread_by_end.get(chase.number) is some(index) {
+      @threads[index].members += 1
     } else {
-      @threads[chase.number] = Thread { seed: chase.start, members: 1 }
+      @thread_by_end[chase.number] = @threads.size
+      @threads.push(Thread { seed: chase.start, members: 1 })
     }
   }
 }
@@ -37,7 +39,7 @@ pub fn Findings.report(self) -> Text {
     text.add("record {record.number.decimal()} {record.steps} {record.palindrome.decimal()}\n")
   }
 
-  for _, thread in @threads { text.add("seed {thread.seed.decimal()} {thread.members}\n") }
+  for thread in @threads { text.add("seed {thread.seed.decimal()} {thread.members}\n") }
   text.add("surveyed {@surveyed()} palindromes {@palindromes} ")
   text.add("candidates {@candidates} threads {@threads.size}\n")
   text
