@@ -13,7 +13,7 @@ pub data Limits { steps: Count = Int.max_value(), digits: Count = Int.max_value(
 pub type Ending = palindrome | step_limit | digit_limit
 
 // Whether a chase has to stop at this number, which it has reached in this many steps.
-spec fn must_stop(limits: Limits, steps: Int, number: [Digit]) -> Bool {
+pub spec fn must_stop(limits: Limits, steps: Int, number: [Digit]) -> Bool {
   (steps > 0 and is_palindrome(number)) or steps >= limits.steps or number.size >= limits.digits
 }
 
@@ -29,6 +29,11 @@ pub spec fn Chase.leads_to(self, later: Chase) -> Bool {
     and every step in 0..taken {
       not must_stop(@limits, @steps + step, after_steps(from, step))
     }
+}
+
+// Its starting number leads to it.
+pub spec fn Chase.is_right(self) -> Bool {
+  Chase { ..self, steps: 0, number: @start }.leads_to(self)
 }
 
 pub fn Chase.new(start: Number, limits: Limits) -> Chase {

@@ -1,6 +1,7 @@
 // What a survey keeps of the chases that it has finished, which come in the order of their starts.
 import ./chase { Chase, Count }
-import ./number { Number }
+import ./number { Number, digits_decide_the_number }
+import ./verdicts { Verdict, members, records_in, seeds_in, verdict_of }
 
 pub data Record { number: Number, steps: Count, palindrome: Number }
 pub data Thread { seed: Number, members: Count }
@@ -15,8 +16,49 @@ pub data Findings {
 
 pub fn Findings.surveyed(self) -> Int { @palindromes + @candidates }
 
+// These are the counts, the records and the threads that the verdicts show.
+pub spec fn Findings.sum_up(self, judged: [Verdict]) -> Bool {
+  @palindromes == judged.count(verdict => verdict.finds_palindrome)
+    and @palindromes + @candidates == judged.size
+    and are_records(@records, judged)
+    and are_threads(@threads, judged)
+    and is_index(@thread_by_end, judged)
+}
+
+spec fn are_records(records: [Record], judged: [Verdict]) -> Bool {
+  expected = records_in(judged)
+  records.size == expected.size and every at in 0..records.size {
+    records[at].number.digits() == expected[at].start
+      and records[at].steps == expected[at].steps
+      and records[at].palindrome.digits() == expected[at].end
+  }
+}
+
+spec fn are_threads(threads: [Thread], judged: [Verdict]) -> Bool {
+  seeds = seeds_in(judged)
+  threads.size == seeds.size and every at in 0..threads.size {
+    threads[at].seed.digits() == seeds[at].start
+      and threads[at].members == members(judged, seeds[at].end)
+  }
+}
+
+spec fn is_index(thread_by_end: Map<Number, Size>, judged: [Verdict]) -> Bool {
+  every end: Number { is_thread_of(thread_by_end.get(end), end, judged) }
+}
+
+spec fn is_thread_of(index: Size?, end: Number, judged: [Verdict]) -> Bool {
+  at = index else return members(judged, end.digits()) == 0
+  at < seeds_in(judged).size and seeds_in(judged)[at].end == end.digits()
+}
+
+// The verdicts so far, which are only for proofs.
+type Judged = ProofOnly<List<Verdict>>
+
 // Counts a chase that's over.
-pub fn Findings.add(edit self, chase: Chase) {
+pub fn Findings.add(edit self, chase: Chase, judged: Judged) {
+  claim if (old self).sum_up(judged) { @sum_up(judged + [verdict_of(chase)]) }
+
+  spec before = self
   if chase.has_palindrome() {
     @palindromes += 1
     if @records.is_empty() or chase.steps > @records[@records.size - 1].steps {
@@ -31,6 +73,24 @@ pub fn Findings.add(edit self, chase: Chase) {
       @threads.push(Thread { seed: chase.start, members: 1 })
     }
   }
+
+  spec all = judged + [verdict_of(chase)]
+  prove all[..all.size - 1] == judged
+  prove if are_records(before.records, judged) { are_records(@records, all) } by {
+    verdicts.the_last_record_is_the_one_to_beat(judged, chase.steps)
+  }
+
+  prove if before.sum_up(judged) { are_threads(@threads, all) } by {
+    prove is_thread_of(before.thread_by_end.get(chase.number), chase.number, judged)
+    verdicts.each_thread_has_one_seed(judged)
+  }
+
+  prove if before.sum_up(judged) { is_index(@thread_by_end, all) } by {
+    prove every end: Number { is_thread_of(@thread_by_end.get(end), end, all) } by {
+      prove is_thread_of(before.thread_by_end.get(end), end, judged)
+      digits_decide_the_number(end, chase.number)
+    }
+  }
 }
 
 pub fn Findings.report(self) -> Text {
@@ -43,4 +103,26 @@ pub fn Findings.report(self) -> Text {
   text.add("surveyed {@surveyed()} palindromes {@palindromes} ")
   text.add("candidates {@candidates} threads {@threads.size}\n")
   text
+}
+
+// The report is made from nothing but these.
+pub spec fn Findings.report_alike(self, other: Findings) -> Bool {
+  @palindromes == other.palindromes
+    and @candidates == other.candidates
+    and @records == other.records
+    and @threads == other.threads
+}
+
+pub proof fn verdicts_decide_the_report(a: Findings, b: Findings, judged: [Verdict]) {
+  require a.sum_up(judged), b.sum_up(judged)
+  claim a.report_alike(b)
+
+  prove every at in 0..a.records.size { a.records[at] == b.records[at] } by {
+    digits_decide_the_number(a.records[at].number, b.records[at].number)
+    digits_decide_the_number(a.records[at].palindrome, b.records[at].palindrome)
+  }
+
+  prove every at in 0..a.threads.size { a.threads[at] == b.threads[at] } by {
+    digits_decide_the_number(a.threads[at].seed, b.threads[at].seed)
+  }
 }

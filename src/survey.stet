@@ -3,11 +3,24 @@ import bytes { Bytes }
 import ./chase { Chase, Count, Limits }
 import ./findings { Findings }
 import ./number { Number }
+import ./pencil { counted_on, whole_value }
+import ./verdicts { Verdict, verdicts_from }
 
 // Both ends of the range are included.
 pub data Plan { first: Number, last: Number, digits: Count }
 
 pub fn Plan.limits(self) -> Limits { Limits { digits: @digits } }
+
+spec fn Plan.verdicts(self, count: Int) -> [Verdict] {
+  verdicts_from(@first.digits(), Limits { digits: @digits }, count)
+}
+
+// The chase is a state of the one from the range's number at `index`.
+pub spec fn Plan.has_chase(self, index: Int, chase: Chase) -> Bool {
+  chase.start.digits() == counted_on(@first.digits(), index)
+    and chase.limits == Limits { digits: @digits }
+    and chase.is_right()
+}
 
 // A survey is nothing but this state, so it can be put down and picked up between any two steps.
 pub data Survey {
@@ -18,8 +31,20 @@ pub data Survey {
 
 pub Survey is Bytes { is_saved = true }
 
+pub spec fn Survey.finished(self) -> Int { @findings.palindromes + @findings.candidates }
+
+// It has just what chasing each finished number alone shows, and it's only over after the last.
+pub spec fn Survey.is_right(self) -> Bool {
+  @findings.sum_up(@plan.verdicts(@finished())) and match @current {
+    some(chase) => @plan.has_chase(@finished(), chase)
+    none =>
+      @finished() > 0 and counted_on(@plan.first.digits(), @finished() - 1) == @plan.last.digits()
+  }
+}
+
 pub fn Survey.new(plan: Plan) -> Survey {
   require not plan.first.is_above(plan.last)
+  claim result.plan == plan and result.is_right() and result.finished() == 0
 
   Survey { plan, findings: Findings {}, current: Chase.new(plan.first, plan.limits()) }
 }
@@ -31,16 +56,49 @@ pub fn Survey.position(self) -> (Int, Int) { (@findings.surveyed(), @current?.st
 
 // Takes a later state of the current chase. If that's over, the next number's chase begins.
 pub fn Survey.catch_up(edit self, take chase: Chase) {
+  claim @plan == old @plan
+  claim if (old self).is_right() and @plan.has_chase((old self).finished(), old chase) {
+    @is_right()
+  }
+
+  claim @finished() == (old self).finished() + if (old chase).is_over() { 1 } else { 0 }
+  claim @is_over() == ((old chase).is_over() and (old chase).start == @plan.last)
+
   if chase.ending() is none {
     @current = chase
     return
   }
 
-  @findings.add(chase)
+  proof if chase.is_right() { verdicts.a_finished_chase_gives_the_verdict(chase) }
+  @findings.add(chase, proof_only(@plan.verdicts(@finished())))
   if chase.start == @plan.last {
     @current = none
   } else {
     chase.start.add_one()
     @current = Chase.new(chase.start, chase.limits)
   }
+}
+
+// No number is skipped, and none is counted twice.
+pub proof fn a_survey_counts_its_whole_range(survey: Survey) {
+  require survey.is_right(), survey.is_over()
+  claim survey.findings.palindromes + survey.findings.candidates
+    == whole_value(survey.plan.last.digits()) - whole_value(survey.plan.first.digits()) + 1
+
+  pencil.counting_adds(survey.plan.first.digits(), survey.finished() - 1)
+}
+
+// However its work is shared out or broken off, a survey can end with only one report.
+pub proof fn a_survey_has_one_end(end: Survey, other_end: Survey) {
+  require end.is_right(), end.is_over(), other_end.is_right(), other_end.is_over()
+  require end.plan == other_end.plan
+  claim end.findings.report_alike(other_end.findings)
+
+  a_survey_counts_its_whole_range(end)
+  a_survey_counts_its_whole_range(other_end)
+  findings.verdicts_decide_the_report(
+    end.findings,
+    other_end.findings,
+    end.plan.verdicts(end.finished()),
+  )
 }

@@ -43,6 +43,10 @@ proof fn words_decide_the_digits(words: [u64], number: [Digit]) {
   prove every place in 0..number.size { digits_in(words)[place] == number[place] }
 }
 
+pub proof fn digits_decide_the_number(a: Number, b: Number) {
+  claim (a.digits() == b.digits()) == (a == b)
+}
+
 proof fn writing_a_digit(packed: u64, place: Place, value: u64) {
   require value <= 9, digit(packed, place) == 0
   claim every k in 0..16 {
