@@ -109,6 +109,15 @@ pub proof fn legs_join_up(first: Chase, middle: Chase, last: Chase) {
   }
 }
 
+pub proof fn a_chase_stays_right(earlier: Chase, later: Chase) {
+  require earlier.leads_to(later)
+  claim if earlier.is_right() { later.is_right() }
+
+  if earlier.is_right() {
+    legs_join_up(Chase { ..earlier, steps: 0, number: earlier.start }, earlier, later)
+  }
+}
+
 // However its steps are batched, and on however many cores, a chase can end in only one way.
 pub proof fn a_chase_has_one_end(chase: Chase, end: Chase, other_end: Chase) {
   require chase.leads_to(end), end.is_over(), chase.leads_to(other_end), other_end.is_over()

@@ -124,3 +124,13 @@ pub proof fn a_resumed_chase_ends_the_same(
     a_chase_has_one_end(chase, resumed, unbroken)
   }
 }
+
+// So a survey that's resumed has the same one end as if it had been left alone.
+pub proof fn a_resumed_survey_is_right(saved: Survey) {
+  require saved.is_right()
+  claim decode(encode(:survey(saved))) is some(:survey(loaded))
+    and loaded.plan == saved.plan
+    and loaded.is_right()
+
+  a_survey_reads_back(saved)
+}

@@ -5,6 +5,9 @@ import ./survey { Survey }
 pub type Job = chase(Chase) | survey(Survey)
 
 pub fn Job.is_over(self) -> Bool {
+  claim if self is :chase(chase) { result == chase.is_over() }
+  claim if self is :survey(survey) { result == (survey.current is none) }
+
   match self {
     :chase(chase) => chase.ending() is not none
     :survey(survey) => survey.is_over()
@@ -29,15 +32,6 @@ pub fn Job.is_ahead_of(self, other: Job) -> Bool {
 pub spec fn Job.leads_to(self, later: Job) -> Bool {
   match self {
     :chase(chase) => later is :chase(reached) and chase.leads_to(reached)
-    :survey(survey) => later is :survey(reached) and reached.plan == survey.plan
-  }
-}
-
-pub proof fn legs_join_up(first: Job, middle: Job, last: Job) {
-  require first.leads_to(middle), middle.leads_to(last)
-  claim first.leads_to(last)
-
-  if first is :chase(a) and middle is :chase(b) and last is :chase(c) {
-    chase.legs_join_up(a, b, c)
+    :survey(survey) => later is :survey(reached) and survey.leads_to(reached)
   }
 }

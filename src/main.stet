@@ -4,9 +4,9 @@ import error
 import io
 import sockets
 import unix
-import ./chase { Chase, Count, Limits, batch_steps }
+import ./chase { Chase, Count, Limits, batch_steps, legs_join_up }
 import ./checkpoint_file
-import ./job { Job, legs_join_up }
+import ./job { Job }
 import ./number { Number }
 import ./pencil { written }
 import ./progress
@@ -125,6 +125,7 @@ fn print_number(number: Number) {
 fn print_result(job: Job) {
   claim before print_number(number) { job is :chase(chase) and chase.number == number }
   claim if succeeds and job is :chase(_) { print_number returned _ }
+  claim if succeeds and job is :survey(survey) { io.printed() == survey.findings.report().bytes }
 
   match job {
     :chase(chase) => print_number(chase.number)
@@ -152,13 +153,21 @@ fn Session.keep_going(edit self, signals: sockets.SignalQueue) -> unix.SignalKin
 
   var last_saved = Clock.monotonic(), surveyor = Surveyor.new()
   loop {
+    invariant (old @job).leads_to(@job)
+    invariant if old @job is :survey(first) and first.is_right() {
+      @job is :survey(survey) and surveyor.is_on_course(survey)
+    }
+
     spec earlier = @job
     match edit @job {
       :chase(chase) => chase.advance(batch_steps(chase.number), cores.count())
       :survey(survey) => surveyor.advance(edit survey, cores.count())
     }
 
-    proof legs_join_up(old @job, earlier, @job)
+    proof if old @job is :chase(first) and earlier is :chase(middle) and @job is :chase(last) {
+      legs_join_up(first, middle, last)
+    }
+
     if @job.is_over() { return none }
     if signals.next(wait: 0s) is some(signal) { return signal }
 
@@ -237,6 +246,20 @@ fn range_end(typed: Str) -> Number {
 }
 
 fn start_survey(first: Str, last: Str, options: SurveyOptions) -> u8 {
+  claim before run_job(job, _, _) {
+    job is :survey(survey)
+      and survey.is_right()
+      and survey.finished() == 0
+      and Number.parse(first) == survey.plan.first
+      and Number.parse(last) == survey.plan.last
+      and survey.plan.digits == options.digits
+  }
+
+  claim before run_job(job, file, _) {
+    (file is none) == (options.checkpoint is none)
+      and if file is some(path) { checkpoint_file.create(path, job) returned _ }
+  }
+
   plan = Plan { first: range_end(first), last: range_end(last), digits: options.digits }
   if plan.first.is_above(plan.last) { fail Misuse { message: "FIRST can't be above LAST" } }
 

@@ -1,7 +1,8 @@
 // Most chases that last have soon joined an earlier one. So each pauses at a *junction*, which is
 // its first number of a certain length, and skips ahead if another chase has been there.
-import ./chase { Chase, Count, Limits }
+import ./chase { Chase, Count, Limits, legs_join_up }
 import ./number { Number }
+import ./pencil { after_steps, is_palindrome }
 
 // A junction's length is a multiple of this, so that starts of different lengths can share one.
 const junction_spacing = 8
@@ -13,8 +14,25 @@ const max_remembered_digits = 1 << 25
 // A number, and the steps that it took to get there.
 data Stop { steps: Count, number: Number }
 
+spec fn Stop.of(self, chase: Chase) -> Chase { Chase { ..chase, steps: @steps, number: @number } }
+
+// Any chase that gets to `junction` goes on to `end`, with no palindrome or limit on the way.
+spec fn is_shortcut(junction: Number, end: Stop, digits: Int) -> Bool {
+  end.number.digits() == after_steps(junction.digits(), end.steps) and every step in 0..end.steps {
+    not is_palindrome(after_steps(junction.digits(), step))
+      and after_steps(junction.digits(), step).size < digits
+  }
+}
+
 // A chase that may take a shortcut, or leave one for others.
 pub type Runner { pub readonly chase: Chase, junction: Stop? }
+  claim if @junction is some(junction) {
+    junction.steps > 0 and junction.of(@chase).leads_to(@chase)
+  }
+
+pub spec fn Runner.is_right(self) -> Bool {
+  @chase.is_right() and if @junction is some(junction) { junction.of(@chase).is_right() }
+}
 
 pub fn Runner.new(take chase: Chase) -> Runner { Runner { chase, junction: none } }
 
@@ -23,41 +41,56 @@ pub fn Runner.into_chase(take self) -> Chase { take @chase }
 // Takes a shortcut if there is one, or else up to `step_budget` steps beyond the junction.
 pub fn Runner.advance(edit self, shortcuts: Shortcuts, step_budget: Int, cores: Int = 1) {
   require step_budget > 0, cores > 0
+  require @chase.limits == Limits { digits: shortcuts.digits }
+  claim @chase.start == (old @chase).start and @chase.limits == (old @chase).limits
+  claim if (old self).is_right() { @is_right() }
 
   if @chase.steps == 0 {
     go_to_junction(edit @chase, step_budget)
+    proof chase.a_chase_stays_right(old @chase, @chase)
     if @chase.ending() is not none { return }
     @junction = Stop { steps: @chase.steps, number: @chase.number }
   }
 
+  spec paused = @chase
   if @junction is some(junction) and shortcuts.ends.get(junction.number) is some(end) {
+    prove is_shortcut(junction.number, end, shortcuts.digits)
     @chase.steps = junction.steps + end.steps
     @chase.number = end.number
+    prove junction.of(paused).leads_to(@chase)
+    proof chase.a_chase_stays_right(junction.of(paused), @chase)
     @junction = none
   } else {
     @chase.advance(step_budget, cores)
+    proof chase.a_chase_stays_right(paused, @chase)
+    proof if @junction is some(junction) { legs_join_up(junction.of(paused), paused, @chase) }
   }
 }
 
 fn go_to_junction(edit chase: Chase, step_budget: Int) {
   require step_budget > 0
+  claim (old chase).leads_to(chase) and (chase.steps > 0 or chase.is_over())
 
   limit = chase.limits.digits
-  length = chase.start.digit_count().round_up(junction_spacing) + junction_spacing
+  length = chase.number.digit_count().round_up(junction_spacing) + junction_spacing
   chase.limits.digits = min(length, limit)
   chase.advance(step_budget)
   chase.limits.digits = limit
 }
 
-// How chases with these limits end, counting steps from each junction.
-pub type Shortcuts { pub readonly limits: Limits, ends: Map<Number, Stop> }
+// How chases with this digit limit end, counting steps from each junction.
+pub type Shortcuts { pub readonly digits: Count, ends: Map<Number, Stop> }
+  claim every junction, end in @ends { is_shortcut(junction, end, @digits) }
 
-pub fn Shortcuts.new(limits: Limits) -> Shortcuts { Shortcuts { limits, ends: Map() } }
+pub fn Shortcuts.new(digits: Count) -> Shortcuts { Shortcuts { digits, ends: Map() } }
 
 // Remembers where a runner ended. When there's no room, all the others are forgotten first.
 pub fn Shortcuts.learn(edit self, runner: Runner) {
+  require runner.chase.limits.digits == @digits
+  claim @digits == old @digits
+
   junction = runner.junction else return
-  if @ends.size >= min(max_shortcuts, max_remembered_digits / @limits.digits) { @ends.clear() }
+  if @ends.size >= min(max_shortcuts, max_remembered_digits / @digits) { @ends.clear() }
 
   chase = runner.chase
   @ends[junction.number] = Stop { steps: chase.steps - junction.steps, number: chase.number }

@@ -1,9 +1,9 @@
-fn new_chase(start: Int, limits: Limits) -> Chase {
-  Chase.new(Number.parse("{start}") else panic("not a number"), limits)
+fn new_chase(start: Int, digits: Int) -> Chase {
+  Chase.new(Number.parse("{start}") else panic("not a number"), Limits { digits })
 }
 
 fn Shortcuts.learn_from(edit self, start: Int) {
-  var runner = Runner.new(new_chase(start, @limits))
+  var runner = Runner.new(new_chase(start, @digits))
   runner.advance(self, Int.max_value())
   @learn(runner)
 }
@@ -11,10 +11,10 @@ fn Shortcuts.learn_from(edit self, start: Int) {
 test "a chase that joins another skips to its own end and step count" {
   // The last two pairs make a palindrome after the junction, in 55 and 54 steps.
   (earlier, later) = each((196, 295), (196, 1675), (1675, 196), (10911, 22812), (22812, 10911))
-  var shortcuts = Shortcuts.new(Limits { digits: each(16, 17, 28, 200) })
+  var shortcuts = Shortcuts.new(each(16, 17, 28, 200))
   shortcuts.learn_from(earlier)
 
-  var alone = new_chase(later, shortcuts.limits)
+  var alone = new_chase(later, shortcuts.digits)
   var runner = Runner.new(alone)
   alone.advance(Int.max_value())
   runner.advance(shortcuts, 40)
@@ -22,7 +22,7 @@ test "a chase that joins another skips to its own end and step count" {
 }
 
 test "only so many shortcuts are kept" {
-  var shortcuts = Shortcuts.new(Limits { digits: 33 }), most = 0
+  var shortcuts = Shortcuts.new(33), most = 0
   for offset in 0..3 * max_shortcuts {
     shortcuts.learn_from(1_234_567_898_765_400_000 + offset)
     most = max(most, shortcuts.ends.size)

@@ -42,6 +42,11 @@ pub spec fn Survey.is_right(self) -> Bool {
   }
 }
 
+// What's read from a file is only as right as what was saved there, hence the `if`.
+pub spec fn Survey.leads_to(self, later: Survey) -> Bool {
+  later.plan == @plan and if @is_right() { later.is_right() }
+}
+
 pub fn Survey.new(plan: Plan) -> Survey {
   require not plan.first.is_above(plan.last)
   claim result.plan == plan and result.is_right() and result.finished() == 0

@@ -2,6 +2,7 @@
 // long one is then finished in its turn, where it's saved as it goes and has all the cores to
 // itself.
 import ./chase { Chase, Limits, batch_steps }
+import ./pencil { counted_on }
 import ./shortcuts { Runner, Shortcuts }
 import ./survey { Plan, Survey }
 
@@ -19,23 +20,51 @@ pub type Surveyor {
   shortcuts: Shortcuts,
 }
 
-pub fn Surveyor.new() -> Surveyor {
-  Surveyor { scouted: [], shortcuts: Shortcuts.new(Limits {}) }
+// Read from the last, the runners have the range's numbers from `index` on, and none beyond its
+// end.
+spec fn are_coming(runners: [Runner], plan: Plan, index: Int) -> Bool {
+  every at in 0..runners.size {
+    runners[at].is_right()
+      and plan.has_chase(index + runners.size - 1 - at, runners[at].chase)
+      and (at == 0 or runners[at].chase.start != plan.last)
+  }
 }
+
+// The survey is right, and what's been scouted comes next in it.
+pub spec fn Surveyor.is_on_course(self, survey: Survey) -> Bool {
+  survey.is_right()
+    and are_coming(@scouted, survey.plan, survey.finished())
+    and (@scouted.size == 0 or survey.current is not none)
+}
+
+pub fn Surveyor.new() -> Surveyor { Surveyor { scouted: [], shortcuts: Shortcuts.new(0) } }
 
 // Does one batch of work. The count of cores only says how to share it out.
 pub fn Surveyor.advance(edit self, edit survey: Survey, cores: Int) {
   require cores > 0
+  claim survey.plan == (old survey).plan
+  claim if (old self).is_on_course(old survey) { @is_on_course(survey) }
 
   current = survey.current else return
-  if @shortcuts.limits != current.limits { @shortcuts = Shortcuts.new(current.limits) }
+  if @shortcuts.digits != survey.plan.digits { @shortcuts = Shortcuts.new(survey.plan.digits) }
   if edit @scouted.last() is some(runner) {
     runner.advance(@shortcuts, batch_steps(current.number), cores)
   } else {
-    @scouted = scout(current, survey.plan, @shortcuts, cores)
+    @scouted = scout(survey, @shortcuts, cores)
   }
 
+  @hand_in(edit survey)
+}
+
+// Gives the survey each chase in turn, up to and including the first that isn't over.
+fn Surveyor.hand_in(edit self, edit survey: Survey) {
+  claim survey.plan == (old survey).plan
+  claim if (old self).is_on_course(old survey) { @is_on_course(survey) }
+
   while @scouted.pop() is some(runner) {
+    invariant survey.plan == (old survey).plan
+    invariant if (old self).is_on_course(old survey) { @is_on_course(survey) }
+
     if runner.chase.ending() is none {
       survey.catch_up(runner.chase)
       @scouted.push(runner)
@@ -47,20 +76,47 @@ pub fn Surveyor.advance(edit self, edit survey: Survey, cores: Int) {
   }
 }
 
-fn scout(current: Chase, plan: Plan, shortcuts: Shortcuts, cores: Int) -> List<Runner> {
+// Returns up to `size` runners, for the survey's current number and those after it, in reverse.
+fn line_up(survey: Survey, size: Int) -> List<Runner> {
+  claim if survey.is_right() { are_coming(result, survey.plan, survey.finished()) }
+
+  current = survey.current else return []
+  var runners: List<Runner> = [Runner.new(current)], start = copy current.start
+  while runners.size < size and start != survey.plan.last {
+    invariant runners.size > 0 and start == runners[runners.size - 1].chase.start
+    invariant if survey.is_right() {
+      every at in 0..runners.size {
+        runners[at].is_right()
+          and survey.plan.has_chase(survey.finished() + at, runners[at].chase)
+          and (at == runners.size - 1 or runners[at].chase.start != survey.plan.last)
+      }
+    }
+
+    start.add_one()
+    runners.push(Runner.new(Chase.new(start, current.limits)))
+  }
+
+  runners.reverse()
+  runners
+}
+
+fn scout(survey: Survey, shortcuts: Shortcuts, cores: Int) -> List<Runner> {
+  claim if survey.is_right() { are_coming(result, survey.plan, survey.finished()) }
+
+  current = survey.current else return []
+
   // A digit takes 2.4 steps on average, and a step's overhead is worth 16 words.
-  digits_to_gain = (plan.digits - current.start.digit_count()).clamp(4, max_scout_steps / 4)
+  digits_to_gain = (survey.plan.digits - current.start.digit_count()).clamp(4, max_scout_steps / 4)
   steps = 4 * digits_to_gain
   words_per_chase = steps * (16 + current.start.words.size + digits_to_gain / 32)
   size = min(cores * words_per_batch.ceil_div(words_per_chase), max_batch_size)
 
-  var runners: List<Runner> = [Runner.new(current)], start = copy current.start
-  while runners.size < size and start != plan.last {
-    start.add_one()
-    runners.push(Runner.new(Chase.new(start, plan.limits())))
-  }
+  var runners = line_up(survey, size)
+  runners.parallel_each((_, edit runner) => {
+    invariant if survey.is_right() { are_coming(runners, survey.plan, survey.finished()) }
 
-  runners.parallel_each((_, edit runner) => runner.advance(shortcuts, steps))
-  runners.reverse()
+    runner.advance(shortcuts, steps)
+  })
+
   runners
 }
