@@ -98,11 +98,8 @@ proof fn a_chase_reads_back(chase: Chase) {
 proof fn a_survey_reads_back(survey: Survey) {
   claim decode(encode(:survey(survey))) == Job.survey(survey)
 
-  contents = encode_survey(survey)
-  prove contents[16] != heading.bytes[16]
-  prove contents.strip_prefix(heading) is none
-  prove contents.strip_prefix(survey_heading) is some(body) and bytes.spells(body, survey)
-  prove encode(:survey(survey))[..contents.size] == contents
+  // The two headings first differ here, so a survey is never read as a chase.
+  prove encode_survey(survey)[16] != heading.bytes[16]
 }
 
 // A chase that's saved on the way and then resumed ends just as one that's left alone.

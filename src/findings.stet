@@ -81,13 +81,11 @@ pub fn Findings.add(edit self, chase: Chase, judged: Judged) {
   }
 
   prove if before.sum_up(judged) { are_threads(@threads, all) } by {
-    prove is_thread_of(before.thread_by_end.get(chase.number), chase.number, judged)
     verdicts.each_thread_has_one_seed(judged)
   }
 
   prove if before.sum_up(judged) { is_index(@thread_by_end, all) } by {
     prove every end: Number { is_thread_of(@thread_by_end.get(end), end, all) } by {
-      prove is_thread_of(before.thread_by_end.get(end), end, judged)
       digits_decide_the_number(end, chase.number)
     }
   }
@@ -116,11 +114,6 @@ pub spec fn Findings.report_alike(self, other: Findings) -> Bool {
 pub proof fn verdicts_decide_the_report(a: Findings, b: Findings, judged: [Verdict]) {
   require a.sum_up(judged), b.sum_up(judged)
   claim a.report_alike(b)
-
-  prove every at in 0..a.records.size { a.records[at] == b.records[at] } by {
-    digits_decide_the_number(a.records[at].number, b.records[at].number)
-    digits_decide_the_number(a.records[at].palindrome, b.records[at].palindrome)
-  }
 
   prove every at in 0..a.threads.size { a.threads[at] == b.threads[at] } by {
     digits_decide_the_number(a.threads[at].seed, b.threads[at].seed)

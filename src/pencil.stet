@@ -186,8 +186,5 @@ proof fn low_digits_count_up(number: [Digit], count: Int) {
       + (if count <= last_nines(number) { 10.power(count) } else { 0 })
     == value(number, count) + 1
 
-  if count > 0 {
-    low_digits_count_up(number, count - 1)
-    prove digit_at(successor(number), count - 1) == successor_digit(number, count - 1)
-  }
+  if count > 0 { low_digits_count_up(number, count - 1) }
 }

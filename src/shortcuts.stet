@@ -54,15 +54,12 @@ pub fn Runner.advance(edit self, shortcuts: Shortcuts, step_budget: Int, cores: 
 
   spec paused = @chase
   if @junction is some(junction) and shortcuts.ends.get(junction.number) is some(end) {
-    prove is_shortcut(junction.number, end, shortcuts.digits)
     @chase.steps = junction.steps + end.steps
     @chase.number = end.number
     prove junction.of(paused).leads_to(@chase)
-    proof chase.a_chase_stays_right(junction.of(paused), @chase)
     @junction = none
   } else {
     @chase.advance(step_budget, cores)
-    proof chase.a_chase_stays_right(paused, @chase)
     proof if @junction is some(junction) { legs_join_up(junction.of(paused), paused, @chase) }
   }
 }

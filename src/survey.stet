@@ -99,6 +99,7 @@ pub proof fn a_survey_has_one_end(end: Survey, other_end: Survey) {
   require end.plan == other_end.plan
   claim end.findings.report_alike(other_end.findings)
 
+  // Both have counted the whole range, so they sum up the same verdicts.
   a_survey_counts_its_whole_range(end)
   a_survey_counts_its_whole_range(other_end)
   findings.verdicts_decide_the_report(

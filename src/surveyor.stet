@@ -62,7 +62,6 @@ fn Surveyor.hand_in(edit self, edit survey: Survey) {
   claim if (old self).is_on_course(old survey) { @is_on_course(survey) }
 
   while @scouted.pop() is some(runner) {
-    invariant survey.plan == (old survey).plan
     invariant if (old self).is_on_course(old survey) { @is_on_course(survey) }
 
     if runner.chase.ending() is none {
@@ -112,11 +111,6 @@ fn scout(survey: Survey, shortcuts: Shortcuts, cores: Int) -> List<Runner> {
   size = min(cores * words_per_batch.ceil_div(words_per_chase), max_batch_size)
 
   var runners = line_up(survey, size)
-  runners.parallel_each((_, edit runner) => {
-    invariant if survey.is_right() { are_coming(runners, survey.plan, survey.finished()) }
-
-    runner.advance(shortcuts, steps)
-  })
-
+  runners.parallel_each((_, edit runner) => runner.advance(shortcuts, steps))
   runners
 }

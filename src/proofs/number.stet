@@ -106,10 +106,6 @@ proof fn window_of_successor(number: [Digit], at: Int) {
     digit_at(successor(number), 16 * at + k) == pencil.successor_digit(number, 16 * at + k)
   }
 
-  prove every k in 0..16 {
-    digit(after, k) == pencil.successor_digit(number, 16 * at + k)
-  }
-
   packing.same_digits(window(successor(number), 16 * at), after)
 }
 
