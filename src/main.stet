@@ -172,7 +172,7 @@ fn Session.keep_going(edit self, signals: sockets.SignalQueue) -> unix.SignalKin
     if signals.next(wait: 0s) is some(signal) { return signal }
 
     if Clock.monotonic() - last_saved >= @save_every {
-      // A failed save doesn't stop the chase, since the next one may work.
+      // A failed save doesn't stop the run, since the next one may work.
       if @try_to_save() is some(failure) { @display.warn(failure) }
       last_saved = Clock.monotonic()
     }

@@ -350,7 +350,8 @@ test "show reports a survey's finished numbers, and resume reports them all" wit
     for command in ["resume saved", "show saved", "resume saved"] {
       expect run_command(command) == CommandResult {
         stdout: schoolbook.survey_report(195, 106, 20),
-        stderr: "The survey of 195 to 300, with a limit of 20 digits, is complete after 106 numbers.\n",
+        stderr: "The survey of 195 to 300, with a limit of 20 digits, "
+          + "is complete after 106 numbers.\n",
       }
     }
   })
@@ -383,7 +384,8 @@ test "a survey prints its records, its seeds and its totals" with scenarios {
         surveyed 801 palindromes 789 candidates 12 threads 2
 
         """,
-      stderr: "The survey of 200 to 1000, with a limit of 200 digits, is complete after 801 numbers.\n",
+      stderr: "The survey of 200 to 1000, with a limit of 200 digits, "
+        + "is complete after 801 numbers.\n",
     }
 
     expect run_command("survey 089 101 --digits 3").stdout == """

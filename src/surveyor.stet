@@ -1,7 +1,6 @@
 // Does a survey's work. The cores scout the coming numbers, which finishes every short chase. A
-// long one is then finished in its turn, where it's saved as it goes and has all the cores to
-// itself.
-import ./chase { Chase, Limits, batch_steps }
+// long one is then finished in its turn, when it has all the cores and is saved as it goes.
+import ./chase { Chase, batch_steps }
 import ./pencil { counted_on }
 import ./shortcuts { Runner, Shortcuts }
 import ./survey { Plan, Survey }
@@ -20,8 +19,7 @@ pub type Surveyor {
   shortcuts: Shortcuts,
 }
 
-// Read from the last, the runners have the range's numbers from `index` on, and none beyond its
-// end.
+// Read from the last, the runners have the range's numbers from `index` on, and none beyond it.
 spec fn are_coming(runners: [Runner], plan: Plan, index: Int) -> Bool {
   every at in 0..runners.size {
     runners[at].is_right()
@@ -47,6 +45,9 @@ pub fn Surveyor.advance(edit self, edit survey: Survey, cores: Int) {
 
   current = survey.current else return
   if @shortcuts.digits != survey.plan.digits { @shortcuts = Shortcuts.new(survey.plan.digits) }
+
+  // A resumed chase may be too long by now to take a scout's steps in one batch.
+  if @scouted.is_empty() and current.steps > 0 { @scouted = line_up(survey, 1) }
   if edit @scouted.last() is some(runner) {
     runner.advance(@shortcuts, batch_steps(current.number), cores)
   } else {

@@ -10,7 +10,9 @@ fn expect_model_report(first: i128, count: Int, digits: Int, seed: u64) {
   var surveyor = Surveyor.new(), rng = random.new(seed)
   while not survey.is_over() {
     if rng.below(3) == 0 { surveyor = Surveyor.new() }
+    before = survey.position()
     surveyor.advance(edit survey, 1 + rng.below(5))
+    expect survey.position() > before
   }
 
   expect survey.findings.report() == schoolbook.survey_report(first, count, digits)
@@ -30,4 +32,13 @@ test "a range can cross into a new word, and reach the limit" {
 test "chases that outlast their scouting are finished in their turn" {
   // These are in two threads, with palindromes before, between and after them.
   expect_model_report(1493, 6, 4400, each(1, 2))
+}
+
+test "a resumed chase goes on from its saved step, by an ordinary batch" {
+  var survey = Survey.new(Plan { first: number(196), last: number(200), digits: 100_000 })
+  var first = Surveyor.new(), second = Surveyor.new()
+  first.advance(edit survey, 4)
+  saved = survey.current else panic("the chase is long")
+  second.advance(edit survey, 4)
+  expect survey.position() == (0, saved.steps + batch_steps(saved.number))
 }

@@ -1,5 +1,5 @@
 #!/bin/sh
-# Surveys with the built program's real threads and signals. The checksums are from Python's integers.
+# Surveys with the built program's real threads and signals. The checksum is from Python's integers.
 set -eu
 
 expect_checksum() {
