@@ -31,6 +31,8 @@ A *run* is of a chase or of a survey.
   that's some tens of milliseconds, and so is a survey's batch of short chases.
 - A survey's checkpoint has the finished numbers' findings, and the next number's chase as far as it
   has come. One is further on than another if it has finished more numbers, or as many and more steps.
+- A survey looks up to one batch of numbers ahead, and remembers how recent chases ended. Neither is
+  saved, so after a resume each thread's next member is chased in full.
 - A run saves its checkpoint before its first step, and stops at once if it can't. If a later save
   fails, it warns and carries on. If the last one fails, it still prints its result, and exits with 1.
 - A save leaves the file alone if another run has taken the same chase or survey further. It fails if
