@@ -1,7 +1,10 @@
 # Notes
 
 ## Open questions
-None.
+- Should `--last` be able to leave out numbers that a survey has already finished? For now that's a
+  bad command line, so a finished survey's end can't be lowered. Saving the shorter survey would lose
+  progress (rule 9). And a checkpoint only counts each thread's members (rule 10), so the shorter
+  report can't be right (rule 7) without doing finished work again. `survey FIRST NUMBER` gives it.
 
 ## Rules that must always hold
 1. Every step gives the number that I'd get with pencil and paper, digit for digit, at any length.
@@ -16,6 +19,9 @@ None.
 9. No save, of a chase or a survey, loses saved progress of either kind.
 10. Surveying 1 to 10,000,000 takes seconds. Memory and checkpoints may grow with the threads found,
     but not with the count of numbers surveyed.
+11. A survey that I extend, in any number of stages, ends with the same report as one that had the
+    whole range from the start.
+12. A bad command line leaves the checkpoint exactly as it was.
 
 ## Other rules
 A *run* is of a chase or of a survey.
@@ -31,13 +37,17 @@ A *run* is of a chase or of a survey.
   that's some tens of milliseconds, and so is a survey's batch of short chases.
 - A survey's checkpoint has the finished numbers' findings, and the next number's chase as far as it
   has come. One is further on than another if it has finished more numbers, or as many and more steps.
+- If `--last` is the last finished number, the survey is complete. The next number's saved steps stay
+  in the checkpoint (rule 9), and a later extension goes on from them.
 - A survey looks up to one batch of numbers ahead, and remembers how recent chases ended. Neither is
   saved, so after a resume each thread's next member is chased in full.
 - A run saves its checkpoint before its first step, and stops at once if it can't. If a later save
   fails, it warns and carries on. If the last one fails, it still prints its result, and exits with 1.
 - A save leaves the file alone if another run has taken the same chase or survey further. It fails if
   the file now holds the other kind, a chase from another starting number, or a survey with another
-  range or limit.
+  FIRST or digit limit.
+- Runs that share a checkpoint each keep their own LAST, or their own limits for a chase. The file has
+  those of the run that's furthest on, or of the later save if they're level.
 - A save replaces a file that has stopped being any good checkpoint during the run, so anything else
   that's put under that name is lost.
 - Two runs take turns to save. A run's first save waits for its turn as long as it takes, and a later
