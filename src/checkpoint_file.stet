@@ -57,7 +57,8 @@ spec fn has_progress_of(kept: Job, job: Job) -> Bool {
       gain = later.findings.palindromes
         + later.findings.candidates
         - (survey.findings.palindromes + survey.findings.candidates)
-      later.plan == survey.plan
+      later.plan.first == survey.plan.first
+        and later.plan.digits == survey.plan.digits
         and (gain > 0
           or (gain == 0 and (later.current?.steps else 0) >= (survey.current?.steps else 0)))
     }

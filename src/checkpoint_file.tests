@@ -37,14 +37,21 @@ test "a survey's checkpoint only goes forward, even within one number's chase" {
   expect load("saved") == later
 }
 
+test "a survey with another end is the same survey, and whichever is further on is kept" {
+  (behind, ahead) = (survey_of(196, 200, 9, 5), survey_of(196, each(196, 201), 9, each(6, 99)))
+  for job in [behind, ahead, behind] { save("saved", job) }
+  expect load("saved") == ahead
+}
+
+test "a save records a new end, even with no new progress" {
+  moved = survey_of(196, each(199, 201), 9, 5)
+  for job in [survey_of(196, 200, 9, 5), moved] { save("saved", job) }
+  expect load("saved") == moved
+}
+
 test "a survey neither replaces another job, nor is replaced by one" {
   survey = survey_of(196, 200, 9, each(0, 99))
-  other = each(
-    chase_of("196", 5),
-    survey_of(195, 200, 9, 5),
-    survey_of(196, 201, 9, 5),
-    survey_of(196, 200, 10, 5),
-  )
+  other = each(chase_of("196", 5), survey_of(195, 200, 9, 5), survey_of(196, 200, 10, 5))
   (saved, job) = each((survey, other), (other, survey))
   create("saved", saved)
   expect save("saved", job) fails error.Error { .. }

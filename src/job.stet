@@ -14,11 +14,13 @@ pub fn Job.is_over(self) -> Bool {
   }
 }
 
-// Whether the two are states of one job. A chase can be given new limits, but a survey can't.
+// Whether the two are states of one job. A chase can be given new limits, and a survey a new end.
 pub fn Job.is_same_as(self, other: Job) -> Bool {
   match self {
     :chase(chase) => other is :chase(rival) and chase.start == rival.start
-    :survey(survey) => other is :survey(rival) and survey.plan == rival.plan
+    :survey(survey) => other is :survey(rival)
+      and survey.plan.first == rival.plan.first
+      and survey.plan.digits == rival.plan.digits
   }
 }
 
