@@ -69,3 +69,18 @@ test "a checkpoint from before there were surveys still opens" {
   expect decode(concat(["reverse-and-add checkpoint\n", codec.from_hex(hex) else panic("not hex")]))
     == chase_of("196", 40)
 }
+
+test "a survey from before its end could be moved still opens" {
+  unfinished =
+    "83244bbf62d970853128b692e09e9fb80af601a103f84a766b019d813df6e9013993813df6e901950104a102"
+      + "f27fe9ec01813df6e90196010162813df6eb0111955811010000000084415ff461766b019d82019d92b61fff"
+      + "ffffffffffff7f09813df6e9019701813df6e90197010083c09092b6f8bb813df6e901950109813df6e90100"
+      + "0250ea9a5c"
+  finished =
+    "83244bbf62d970853128b692e09e9fb80af601a203f84a766b019d813df6e9013993813df6e901950104813d"
+      + "f6ea0188118800813df6e901970107a102f27fe9ec01813df6e90196010562813df6eb011195581101000000"
+      + "00e083c09092b6f8bb813df6e901950109813df6e90100023e13da79"
+  (hex, steps) = each((unfinished, 17), (finished, 999))
+  expect decode(concat(["reverse-and-add survey\n", codec.from_hex(hex) else panic("not hex")]))
+    == survey_of(195, 200, 9, steps)
+}

@@ -25,8 +25,9 @@ pub spec fn Plan.has_chase(self, index: Int, chase: Chase) -> Bool {
 // A survey is nothing but this state, so it can be put down and picked up between any two steps.
 pub data Survey {
   plan: Plan,
-  findings: Findings,  // of the finished numbers, which run unbroken from the first
-  current: Chase?,     // of the number after those, if there is one
+  findings: Findings,        // of the finished numbers, which run unbroken from the first
+  current: Chase?,           // of the number after those, if it's in the range
+  set_aside: Chase? = none,  // that number's chase, if the end was moved to just before it
 }
 
 pub Survey is Bytes { is_saved = true }
@@ -36,9 +37,10 @@ pub spec fn Survey.finished(self) -> Int { @findings.palindromes + @findings.can
 // It has just what chasing each finished number alone shows, and it's only over after the last.
 pub spec fn Survey.is_right(self) -> Bool {
   @findings.sum_up(@plan.verdicts(@finished())) and match @current {
-    some(chase) => @plan.has_chase(@finished(), chase)
-    none =>
-      @finished() > 0 and counted_on(@plan.first.digits(), @finished() - 1) == @plan.last.digits()
+    some(chase) => @plan.has_chase(@finished(), chase) and @set_aside is none
+    none => @finished() > 0
+      and counted_on(@plan.first.digits(), @finished() - 1) == @plan.last.digits()
+      and if @set_aside is some(chase) { @plan.has_chase(@finished(), chase) }
   }
 }
 
@@ -57,7 +59,41 @@ pub fn Survey.new(plan: Plan) -> Survey {
 pub fn Survey.is_over(self) -> Bool { @current is none }
 
 // How many numbers are finished, and how many steps of the next.
-pub fn Survey.position(self) -> (Int, Int) { (@findings.surveyed(), @current?.steps else 0) }
+pub fn Survey.position(self) -> (Int, Int) {
+  (@findings.surveyed(), @current?.steps else @set_aside?.steps else 0)
+}
+
+// Returns the chase of the number after the finished ones, even if that's beyond the range.
+fn Survey.next_chase(self) -> Chase {
+  if (@current else @set_aside) is some(chase) { return chase }
+
+  var start = copy @plan.last
+  start.add_one()
+  Chase.new(start, @plan.limits())
+}
+
+pub type BadEnd = below_first | leaves_out_finished(next: Number)
+
+// Replaces the last number of the range. A finished number can't be left out, since that would lose
+// progress, and the findings don't say which thread it was counted in.
+pub fn Survey.move_end(edit self, last: Number) {
+  if last == @plan.last { return }
+  if @plan.first.is_above(last) { fail BadEnd.below_first }
+
+  next = @next_chase()
+  var beyond = copy last
+  beyond.add_one()
+  if next.start.is_above(beyond) { fail BadEnd.leaves_out_finished(next.start) }
+
+  @plan.last = last
+  if next.start == beyond {
+    @current = none
+    @set_aside = next
+  } else {
+    @current = next
+    @set_aside = none
+  }
+}
 
 // Takes a later state of the current chase. If that's over, the next number's chase begins.
 pub fn Survey.catch_up(edit self, take chase: Chase) {

@@ -1,3 +1,4 @@
+import ./samples { survey_of }
 import ./schoolbook
 
 fn number(text: Str) -> Number { Number.parse(text) else panic("not a number") }
@@ -15,4 +16,50 @@ test "after every step, the report is the model's for the numbers that are finis
   }
 
   expect survey.findings.report() == schoolbook.survey_report(first, 20, digits)
+}
+
+fn Survey.take_steps(edit self, steps: Int) {
+  for _ in 0..steps {
+    var chase = @current else return
+    chase.advance(1)
+    @catch_up(chase)
+  }
+}
+
+type Offset = Int where -2 <= it <= 12
+data Stage { last: Offset, steps: u8 }
+
+test "however its end is moved, a survey loses nothing and reports what the model does" (
+  stages: List<Stage>,
+) {
+  (first, digits) = each((2, 0), (95, 3), (193, 12), (9_999_999_999_999_995, 20))
+  var survey = Survey.new(Plan { first: number("{first}"), last: number("{first}"), digits })
+  var count = 1
+  for stage in stages {
+    before = copy survey
+    last = number("{first + stage.last}")
+    if stage.last < 0 or stage.last + 1 < before.findings.surveyed() {
+      expect survey.move_end(last) fails :below_first | :leaves_out_finished(_)
+      expect survey == before
+    } else {
+      survey.move_end(last)
+      count = stage.last + 1
+      expect survey.position() == before.position()
+    }
+
+    expect survey.is_over() == (survey.findings.surveyed() == count)
+    survey.take_steps(stage.steps % 32)
+  }
+
+  survey.take_steps(9999)
+  expect survey.findings.report() == schoolbook.survey_report(first, count, digits)
+}
+
+test "a chase that's left out of the range keeps its steps for a later extension" {
+  :survey(original) = survey_of(195, 300, 20, 9) else panic("it's a survey")
+  var survey = copy original
+  survey.move_end(number("195"))
+  expect survey.is_over() and survey.position() == (1, 5)
+  survey.move_end(number("300"))
+  expect survey == original
 }
