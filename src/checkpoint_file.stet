@@ -3,7 +3,6 @@ import error
 import io
 import ./checkpoint
 import ./job { Job }
-import ./survey { Survey }
 
 // Never overwrites, so repeating a command can't wipe out the progress that it made.
 pub fn create(path: Path, job: Job) {
@@ -60,13 +59,9 @@ spec fn has_progress_of(kept: Job, job: Job) -> Bool {
         - (survey.findings.palindromes + survey.findings.candidates)
       later.plan.first == survey.plan.first
         and later.plan.digits == survey.plan.digits
-        and (gain > 0 or (gain == 0 and steps_of_next(later) >= steps_of_next(survey)))
+        and (gain > 0 or (gain == 0 and later.steps_of_next() >= survey.steps_of_next()))
     }
   }
-}
-
-spec fn steps_of_next(survey: Survey) -> Int {
-  survey.current?.steps else survey.set_aside?.steps else 0
 }
 
 // Returns what the file should hold once the job is saved, or none if it has another job.

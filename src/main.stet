@@ -3,6 +3,7 @@ import cores
 import error
 import io
 import sockets
+import system
 import unix
 import ./chase { Chase, Count, Limits, batch_steps, legs_join_up }
 import ./checkpoint_file
@@ -34,12 +35,17 @@ const max_save_wait = 5s
 type Command =
   | start(number: Text?, Start)  // begin a new chase
   | survey(first: Text, last: Text, SurveyOptions)  // chase each number in a range
-  | resume(checkpoint: cli.File, Run)  // carry on from a checkpoint; a chase can take new limits
+  | resume(checkpoint: cli.File, Resume)  // carry on from a checkpoint, with any new limits or LAST
   | show(checkpoint: cli.File)  // print a checkpoint's number and step count, or its report
 
 data Start {
   from: cli.File?,        // read the starting number from a file
   checkpoint: cli.File?,  // save progress in this new file
+  run: Run,
+}
+
+data Resume {
+  last: Text?,  // move a survey's LAST up, or down as far as its last finished number
   run: Run,
 }
 
@@ -62,6 +68,7 @@ data SessionOptions {
 
 Command is cli.Cli
 Start is cli.Cli { from as "--from FILE", checkpoint as "-c --checkpoint FILE" }
+Resume is cli.Cli { last as "--last NUMBER" }
 Run is cli.Cli { steps as "-s --steps N", digits as "-d --digits N" }
 
 SurveyOptions is cli.Cli {
@@ -269,27 +276,50 @@ fn start_survey(first: Str, last: Str, options: SurveyOptions) -> u8 {
   run_job(job, checkpoint, options.session)
 }
 
-fn resume(checkpoint: Path, run: Run) -> u8 {
+fn Resume.new_end(self) -> Number? {
+  typed = try @last
+  Number.parse(typed) else fail Misuse { message: "--last can only have the digits 0 to 9" }
+}
+
+fn move_end(edit job: Job, last: Number) {
+  match edit job {
+    :chase(_) => fail Misuse { message: "a chase can't be resumed with --last" }
+    :survey(survey) => survey.move_end(last) catch e {
+      fail Misuse { message: system.unquoted_line(report.bad_end(e, survey)) }
+    }
+  }
+}
+
+fn resume(checkpoint: Path, options: Resume) -> u8 {
   claim before run_job(first, file, _) {
     file == checkpoint and any checkpoint_file.load(from) returned saved {
       from == checkpoint and match saved {
-        :chase(chase) => first == :chase(Chase { ..chase, limits: run.limits() else chase.limits })
-        :survey(_) => identical(first, saved)
+        :chase(chase) =>
+          first == :chase(Chase { ..chase, limits: options.run.limits() else chase.limits })
+        :survey(survey) => match options.last {
+          none => identical(first, saved)
+          some(typed) => first is :survey(moved)
+            and Number.parse(typed) is some(last)
+            and survey.moves_to(moved, last)
+        }
       }
     }
   }
 
+  new_end = options.new_end()
   var job = checkpoint_file.load(checkpoint)
-  if run.limits() is some(limits) {
+  if options.run.limits() is some(limits) {
     match edit job {
       :chase(chase) => chase.limits = limits
       :survey(_) => fail Misuse { message: "a survey can't be resumed with --steps or --digits" }
     }
   }
 
-  // This records any new limits, and finds out before the work whether it can be saved.
+  if new_end is some(last) { move_end(edit job, last) }
+
+  // This records any new limits or end, and finds out before the work whether it can be saved.
   checkpoint_file.save(checkpoint, job)
-  run_job(job, checkpoint, run.session)
+  run_job(job, checkpoint, options.run.session)
 }
 
 fn show(checkpoint: Path) -> u8 {

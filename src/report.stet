@@ -2,7 +2,7 @@
 import ./chase { Chase }
 import ./job { Job }
 import ./number { Number }
-import ./survey { Survey }
+import ./survey { BadEnd, Survey }
 
 // Shortens a number that has more than `max_digits` digits to its two ends.
 pub fn abbreviated(number: Number, max_digits: Int) -> Text {
@@ -61,5 +61,14 @@ pub fn unsaved(job: Job) -> Text {
   match job {
     :chase(chase) => "step {chase.steps}"
     :survey(_) => "the survey"
+  }
+}
+
+// Says why a survey's end wasn't moved.
+pub fn bad_end(reason: BadEnd, survey: Survey) -> Text {
+  match reason {
+    :below_first => "--last can't be below FIRST, which is {abbreviated(survey.plan.first, 30)}"
+    :leaves_out_finished(next) =>
+      "--last can't leave out finished numbers, and all below {abbreviated(next, 30)} are finished"
   }
 }

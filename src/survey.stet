@@ -34,6 +34,8 @@ pub Survey is Bytes { is_saved = true }
 
 pub spec fn Survey.finished(self) -> Int { @findings.palindromes + @findings.candidates }
 
+pub spec fn Survey.steps_of_next(self) -> Int { @current?.steps else @set_aside?.steps else 0 }
+
 // It has just what chasing each finished number alone shows, and it's only over after the last.
 pub spec fn Survey.is_right(self) -> Bool {
   @findings.sum_up(@plan.verdicts(@finished())) and match @current {
@@ -70,6 +72,14 @@ fn Survey.next_chase(self) -> Chase {
   var start = copy @plan.last
   start.add_one()
   Chase.new(start, @plan.limits())
+}
+
+// `moved` has the new end, and all else that this survey has.
+pub spec fn Survey.moves_to(self, moved: Survey, last: Number) -> Bool {
+  moved.plan == Plan { ..@plan, last }
+    and identical(moved.findings, @findings)
+    and moved.steps_of_next() == @steps_of_next()
+    and if @is_right() { moved.is_right() }
 }
 
 pub type BadEnd = below_first | leaves_out_finished(next: Number)

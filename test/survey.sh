@@ -10,6 +10,12 @@ timeout 120 "$PROGRAM" survey 1 10000000 --checkpoint whole > report
 expect_checksum report '3953831199 33438'
 [ "$(wc -c < whole)" -lt 300000 ]  # That's 150 bytes for each thread.
 
+"$PROGRAM" survey 1 999999 --checkpoint staged > /dev/null
+for last in 1000000 9000000 10000000; do
+  timeout 120 "$PROGRAM" resume --last "$last" staged > report
+done
+expect_checksum report '3953831199 33438'
+
 # Resumes a survey until it has saved some new progress, and then sends it a signal.
 stop_with() {
   file=$1 signal=$2 expected_code=$3 cores=$4
@@ -42,5 +48,10 @@ for cores in 1 3; do
   STET_CORES=$cores "$PROGRAM" survey 1 "$finished" | cmp - report
 done
 
+"$PROGRAM" resume wide --last "$finished" | cmp - report
+"$PROGRAM" resume wide --last $((finished + 5000)) > report
+"$PROGRAM" survey 1 $((finished + 5000)) | cmp - report
+
 stop_often deep 1 1000 --digits 9000000  # This is stopped in 196's chase each time.
 "$PROGRAM" survey 1 195 | cmp - report
+"$PROGRAM" resume deep --last 195 | cmp - report
