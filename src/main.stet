@@ -306,6 +306,12 @@ fn resume(checkpoint: Path, options: Resume) -> u8 {
     }
   }
 
+  claim before run_job(first, _, _) {
+    any checkpoint_file.save(to, saved, _) returned _ {
+      to == checkpoint and identical(saved, first)
+    }
+  }
+
   new_end = options.new_end()
   var job = checkpoint_file.load(checkpoint)
   if options.run.limits() is some(limits) {
@@ -346,6 +352,11 @@ fn dispatch(command: Command) -> u8 {
 }
 
 fn main() -> u8 {
+  // A bad command line writes no file.
+  claim if result == 2 {
+    checkpoint_file.create never called and checkpoint_file.save never called
+  }
+
   command = cli.read<Command>("marathon") catch e { return cli.report(e) }
   dispatch(command) catch e {
     return match e {

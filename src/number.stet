@@ -5,7 +5,8 @@ import bytes { Bytes }
 import ./leap { leap, longest_leap }
 import ./packing { are_words_of, digits_of, window }
 import ./pencil {
-  Digit, after_steps, digit_at, has_no_palindrome, is_trimmed, is_written, next, successor, written,
+  Digit, after_steps, digit_at, has_no_palindrome, is_trimmed, is_written, next, successor,
+  whole_value, written,
 }
 import ./reversal
 import ./word { Place, digit, digits_per_word }
@@ -106,7 +107,31 @@ pub fn Number.decimal(self) -> Text {
 }
 
 pub fn Number.is_above(self, other: Number) -> Bool {
-  (@words.size, @words.reversed()) > (other.words.size, other.words.reversed())
+  claim result == (whole_value(@digits()) > whole_value(other.digits()))
+
+  (size, other_size) = (@digit_count(), other.digit_count())
+  if size != other_size {
+    proof pencil.the_highest_difference_decides(
+      @digits(),
+      other.digits(),
+      max(size, other_size) - 1,
+    )
+    return size > other_size
+  }
+
+  for place in reverse 0..size {
+    invariant every higher in place..size {
+      digit_at(@digits(), higher) == digit_at(other.digits(), higher)
+    }
+
+    if @digit(place) != other.digit(place) {
+      proof pencil.the_highest_difference_decides(@digits(), other.digits(), place)
+      return @digit(place) > other.digit(place)
+    }
+  }
+
+  prove @digits() == other.digits()
+  false
 }
 
 // Subtracts a number that isn't above this one. The result is rounded, and may be infinite.

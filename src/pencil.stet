@@ -171,6 +171,7 @@ pub proof fn counting_adds(number: [Digit], count: Int) {
   require count >= 0
   decreases count
   claim whole_value(counted_on(number, count)) == whole_value(number) + count
+  claim if is_trimmed(number) { is_trimmed(counted_on(number, count)) }
 
   if count > 0 {
     counting_adds(number, count - 1)
@@ -187,4 +188,64 @@ proof fn low_digits_count_up(number: [Digit], count: Int) {
     == value(number, count) + 1
 
   if count > 0 { low_digits_count_up(number, count - 1) }
+}
+
+// Checks comparing by digits against ordinary arithmetic.
+pub proof fn the_highest_difference_decides(a: [Digit], b: [Digit], place: Int) {
+  require digit_at(a, place) != digit_at(b, place)
+  require every higher in place + 1..max(a.size, b.size) {
+    digit_at(a, higher) == digit_at(b, higher)
+  }
+
+  claim whole_value(a) != whole_value(b)
+  claim (whole_value(a) > whole_value(b)) == (digit_at(a, place) > digit_at(b, place))
+
+  size = max(a.size, b.size)
+  leading_zeros_add_nothing(a, size)
+  leading_zeros_add_nothing(b, size)
+  if digit_at(a, place) > digit_at(b, place) {
+    low_digits_compare(a, b, place, size)
+  } else {
+    low_digits_compare(b, a, place, size)
+  }
+}
+
+pub proof fn the_value_decides_the_digits(a: [Digit], b: [Digit]) {
+  require is_trimmed(a), is_trimmed(b)
+  claim (whole_value(a) == whole_value(b)) == (a == b)
+
+  places = range_list(0, max(a.size, b.size))
+  if places.find_last_where(place => digit_at(a, place) != digit_at(b, place)) is some(highest) {
+    the_highest_difference_decides(a, b, highest)
+  }
+}
+
+proof fn low_digits_compare(a: [Digit], b: [Digit], place: Int, count: Int) {
+  require 0 <= place < count, digit_at(a, place) > digit_at(b, place)
+  require every higher in place + 1..count { digit_at(a, higher) == digit_at(b, higher) }
+  decreases count
+  claim value(a, count) > value(b, count)
+
+  if count > place + 1 {
+    low_digits_compare(a, b, place, count - 1)
+  } else {
+    low_digits_are_small(a, place)
+    low_digits_are_small(b, place)
+  }
+}
+
+proof fn low_digits_are_small(number: [Digit], count: Int) {
+  require count >= 0
+  decreases count
+  claim 0 <= value(number, count) < 10.power(count)
+
+  if count > 0 { low_digits_are_small(number, count - 1) }
+}
+
+proof fn leading_zeros_add_nothing(number: [Digit], count: Int) {
+  require count >= number.size
+  decreases count
+  claim value(number, count) == whole_value(number)
+
+  if count > number.size { leading_zeros_add_nothing(number, count - 1) }
 }

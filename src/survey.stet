@@ -11,6 +11,10 @@ pub data Plan { first: Number, last: Number, digits: Count }
 
 pub fn Plan.limits(self) -> Limits { Limits { digits: @digits } }
 
+spec fn Plan.size(self) -> Int {
+  whole_value(@last.digits()) - whole_value(@first.digits()) + 1
+}
+
 spec fn Plan.verdicts(self, count: Int) -> [Verdict] {
   verdicts_from(@first.digits(), Limits { digits: @digits }, count)
 }
@@ -39,7 +43,8 @@ pub spec fn Survey.steps_of_next(self) -> Int { @current?.steps else @set_aside?
 // It has just what chasing each finished number alone shows, and it's only over after the last.
 pub spec fn Survey.is_right(self) -> Bool {
   @findings.sum_up(@plan.verdicts(@finished())) and match @current {
-    some(chase) => @plan.has_chase(@finished(), chase) and @set_aside is none
+    some(chase) =>
+      @plan.has_chase(@finished(), chase) and @finished() < @plan.size() and @set_aside is none
     none => @finished() > 0
       and counted_on(@plan.first.digits(), @finished() - 1) == @plan.last.digits()
       and if @set_aside is some(chase) { @plan.has_chase(@finished(), chase) }
@@ -67,6 +72,9 @@ pub fn Survey.position(self) -> (Int, Int) {
 
 // Returns the chase of the number after the finished ones, even if that's beyond the range.
 fn Survey.next_chase(self) -> Chase {
+  claim if @is_right() { @plan.has_chase(@finished(), result) }
+  claim result.steps == @steps_of_next()
+
   if (@current else @set_aside) is some(chase) { return chase }
 
   var start = copy @plan.last
@@ -87,16 +95,35 @@ pub type BadEnd = below_first | leaves_out_finished(next: Number)
 // Replaces the last number of the range. A finished number can't be left out, since that would lose
 // progress, and the findings don't say which thread it was counted in.
 pub fn Survey.move_end(edit self, last: Number) {
-  if last == @plan.last { return }
+  claim if succeeds { (old self).moves_to(self, last) } else { identical(self, old self) }
+  claim if last == old @plan.last { identical(self, old self) }
+
+  // It's refused just when the range would be empty, or too short for the finished numbers.
+  claim if (old self).is_right() {
+    fails == (Plan { ..@plan, last }.size() < max((old self).finished(), 1))
+  }
+
+  proof pencil.counting_adds(@plan.first.digits(), @finished())
+  proof pencil.counting_adds(last.digits(), 1)
   if @plan.first.is_above(last) { fail BadEnd.below_first }
 
   next = @next_chase()
   var beyond = copy last
   beyond.add_one()
   if next.start.is_above(beyond) { fail BadEnd.leaves_out_finished(next.start) }
+  if last == @plan.last { return }
 
   @plan.last = last
+  proof pencil.the_value_decides_the_digits(next.start.digits(), beyond.digits())
   if next.start == beyond {
+    proof if @finished() > 0 {
+      pencil.counting_adds(@plan.first.digits(), @finished() - 1)
+      pencil.the_value_decides_the_digits(
+        counted_on(@plan.first.digits(), @finished() - 1),
+        last.digits(),
+      )
+    }
+
     @current = none
     @set_aside = next
   } else {
@@ -107,6 +134,7 @@ pub fn Survey.move_end(edit self, last: Number) {
 
 // Takes a later state of the current chase. If that's over, the next number's chase begins.
 pub fn Survey.catch_up(edit self, take chase: Chase) {
+  require not @is_over()
   claim @plan == old @plan
   claim if (old self).is_right() and @plan.has_chase((old self).finished(), old chase) {
     @is_right()
@@ -125,6 +153,8 @@ pub fn Survey.catch_up(edit self, take chase: Chase) {
   if chase.start == @plan.last {
     @current = none
   } else {
+    proof pencil.counting_adds(@plan.first.digits(), (old self).finished())
+    proof pencil.the_value_decides_the_digits(chase.start.digits(), @plan.last.digits())
     chase.start.add_one()
     @current = Chase.new(chase.start, chase.limits)
   }
@@ -153,4 +183,31 @@ pub proof fn a_survey_has_one_end(end: Survey, other_end: Survey) {
     other_end.findings,
     end.plan.verdicts(end.finished()),
   )
+}
+
+// Each comes from the one before by some work, or by a move of the end.
+spec fn are_stages(stages: [Survey]) -> Bool {
+  stages.size > 0 and stages[0].is_right() and every at in 1..stages.size {
+    stages[at - 1].leads_to(stages[at]) or stages[at - 1].moves_to(stages[at], stages[at].plan.last)
+  }
+}
+
+// However often its end is moved, a survey ends as one that had the final range from the start.
+pub proof fn stages_end_as_one_survey(stages: [Survey], whole: Survey) {
+  require are_stages(stages), stages[stages.size - 1].is_over()
+  require whole.is_right(), whole.is_over()
+  require whole.plan == Plan { ..stages[0].plan, last: stages[stages.size - 1].plan.last }
+  claim stages[stages.size - 1].findings.report_alike(whole.findings)
+
+  a_stage_is_right(stages, stages.size - 1)
+  a_survey_has_one_end(stages[stages.size - 1], whole)
+}
+
+proof fn a_stage_is_right(stages: [Survey], at: Int) {
+  require are_stages(stages), 0 <= at < stages.size
+  decreases at
+  claim stages[at].is_right()
+    and stages[at].plan == Plan { ..stages[0].plan, last: stages[at].plan.last }
+
+  if at > 0 { a_stage_is_right(stages, at - 1) }
 }
