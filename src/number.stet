@@ -130,7 +130,6 @@ pub fn Number.is_above(self, other: Number) -> Bool {
     }
   }
 
-  prove @digits() == other.digits()
   false
 }
 

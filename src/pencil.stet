@@ -202,7 +202,7 @@ pub proof fn the_highest_difference_decides(a: [Digit], b: [Digit], place: Int) 
 
   size = max(a.size, b.size)
   leading_zeros_add_nothing(a, size)
-  leading_zeros_add_nothing(b, size)
+  leading_zeros_add_nothing(b, size)  // So both can be read at one length.
   if digit_at(a, place) > digit_at(b, place) {
     low_digits_compare(a, b, place, size)
   } else {
@@ -230,7 +230,7 @@ proof fn low_digits_compare(a: [Digit], b: [Digit], place: Int, count: Int) {
     low_digits_compare(a, b, place, count - 1)
   } else {
     low_digits_are_small(a, place)
-    low_digits_are_small(b, place)
+    low_digits_are_small(b, place)  // So they can't make up for the difference at `place`.
   }
 }
 
