@@ -50,6 +50,7 @@ A *run* is of a chase or of a survey.
   those of the run that's furthest on, or of the later save if they're level.
 - A save replaces a file that has stopped being any good checkpoint during the run, so anything else
   that's put under that name is lost.
+- A build from before `--last` takes a survey that this one has saved for a damaged checkpoint.
 - Two runs take turns to save. A run's first save waits for its turn as long as it takes, and a later
   one fails after five seconds.
 - Progress is redrawn in place on a terminal. Elsewhere it's a line every five seconds.
