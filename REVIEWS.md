@@ -50,3 +50,49 @@ NOTES.md names each of these, so I don't count them as bugs. I saw each, and eac
 - Piping the program into itself, full or closed outputs, both outputs in one file, and odd options.
 
 I didn't try a power cut, a full disk under a checkpoint, or a processor without AVX-512.
+
+## 2027-01-07, at 3240cc3
+A second look at the same code, where the review above didn't look. One new bug, a small one. I saw
+no wrong answer, no panic and no damaged checkpoint. The slow survey above is still open, and is the
+worse of the two: I stopped it after 120 s, at 1,082,337 of its 1,200,000 numbers.
+
+### Bug: on a full disk, a plain `resume` doesn't stop at once
+- **Input:** a limit on file sizes stands in for the full disk.
+
+      timeout 2 marathon start 196 -c w    # w has about 230 KB
+      (ulimit -f 100; marathon resume w > /dev/null)
+
+- **Right:** an error and exit code 1 before any step. NOTES.md says "A run saves its checkpoint before
+  its first step, and stops at once if it can't." With `--digits 1000001` added, it does just that.
+- **What it did:** it took all the remaining 1.3 million steps, and only then said `step 2415836 wasn't
+  saved` and exited with 1. w was still at step 1,110,016.
+
+A chase and a survey both do the same when `strace -e inject=pwrite64:error=ENOSPC` makes the disk
+seem full. Nothing that was already saved is lost, and a longer run warns at each failed save. But
+someone who starts it, sees no error and walks away gets none of the new work saved.
+
+### For the owner to decide
+NOTES.md names this, so I don't count it as a bug. The five cases above still stand.
+- **A survey of numbers with 200 digits or more calls them all candidates,** unless `--digits` is
+  given. With N = 10^199, `survey N N` prints `seed N 1` and exits with 0, though `start N` finds a
+  palindrome in one step. The closing sentence gives the limit, but not that no step was taken.
+
+### What I tried, and found right
+- 1,386 runs of `start`, and of `resume` on a chase and a survey, with strace set to fail a system call
+  or kill the run there: writes, syncs, renames, opens, reads and locks. Each checkpoint resumed to the
+  right answer, no run falsely exited with 0, and the next run cleared any temporary file.
+- A processor with only AVX2, under valgrind: 120 chases of up to 40,000 digits against Python, each
+  with one leg there and one with AVX-512.
+- Larger jobs: a chase of 100 million digits in one leg and in two, and a survey with 14 million threads
+  and a 1.9 GB checkpoint. Its last save took 12 s, and two signals didn't spoil it.
+- The speed of surveys with limits up to 8,000, and with numbers of up to 120,001 digits. Runs on a
+  busy machine, four runs at once, and `STET_CORES` up to 256.
+- During a run: renaming the working folder, removing and remaking the checkpoint's folder, swapping
+  the file or its folder for a link, putting a FIFO in its place, and restoring an older copy.
+- `nohup`, Ctrl-Z with `bg`, `fg`, `kill` or a hangup, and Ctrl-C in a shell loop or a pipe to `tee`.
+  Both outputs on one socket or non-blocking pipe, and a log that's appended to.
+- A terminal that nobody reads. I did make it stall partway through a warning. The run went on saving
+  and ended at SIGTERM, though NOTES.md says that it would wait.
+
+I didn't try a real power cut, a network file system, a user other than root, or a processor without
+AVX2.
