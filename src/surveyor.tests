@@ -42,3 +42,31 @@ test "a resumed chase goes on from its saved step, by an ordinary batch" {
   second.advance(edit survey, 4)
   expect survey.position() == (0, saved.steps + batch_steps(saved.number))
 }
+
+// Surveys this number next, as if the range skipped to it, and returns how many batches that took.
+fn Surveyor.batches_for(edit self, edit survey: Survey, start: Number) -> Int {
+  survey.plan.last = start
+  survey.current = Chase.new(start, survey.plan.limits())
+  var batches = 0
+  while not survey.is_over() {
+    @advance(edit survey, 2)
+    batches += 1
+  }
+
+  batches
+}
+
+test "only a thread's first member is chased far, wherever the others join it" (seed: u64) {
+  var survey = Survey.new(Plan { first: number(1), last: number(1), digits: 4500 })
+  var surveyor = Surveyor.new(), rng = random.new(seed), met = Set<Int>()
+  for _ in 0..8 {
+    // Any number on the way from a thread's seed is one of its members.
+    thread = [196, 879, 1997][rng.below(3)]
+    var member = Chase.new(number(thread), survey.plan.limits())
+    member.advance(1 + rng.below(100))
+    expect (surveyor.batches_for(edit survey, member.number) == 1) == met.has(thread)
+    met.add(thread)
+  }
+
+  expect survey.findings.threads.size == met.size
+}
