@@ -22,6 +22,8 @@
 11. A survey that I extend, in any number of stages, ends with the same report as one that had the
     whole range from the start.
 12. A bad command line leaves the checkpoint exactly as it was.
+13. A deep survey's time grows with its threads, and not with how many members each has. At any
+    limit, it's about that of chasing each seed once, plus surveying the range at the default limit.
 
 ## Other rules
 A *run* is of a chase or of a survey.
@@ -39,8 +41,8 @@ A *run* is of a chase or of a survey.
   has come. One is further on than another if it has finished more numbers, or as many and more steps.
 - If `--last` is the last finished number, the survey is complete. The next number's saved steps stay
   in the checkpoint (rule 9), and a later extension goes on from them.
-- A survey looks up to one batch of numbers ahead, and remembers how recent chases ended. Neither is
-  saved, so after a resume each thread's next member is chased in full.
+- A survey looks up to one batch of numbers ahead, and remembers how to tell each thread's members
+  early. Neither is saved, so after a resume each thread's next member is chased in full.
 - A run saves its checkpoint before its first step, and stops at once if it can't. If a later save
   fails, it warns and carries on. If the last one fails, it still prints its result, and exits with 1.
 - A save leaves the file alone if another run has taken the same chase or survey further. It fails if

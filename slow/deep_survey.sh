@@ -1,6 +1,6 @@
 #!/bin/sh
 # A deep survey takes about as long as chasing each seed once, plus surveying its range at the
-# default limit. With an optimized build on four cores, this takes a minute or two.
+# default limit. With an optimized build on four cores, this takes about two minutes.
 set -eu
 
 folder=$(mktemp -d)

@@ -16,6 +16,9 @@ pub data Findings {
 
 pub fn Findings.surveyed(self) -> Int { @palindromes + @candidates }
 
+// Returns the index that a candidate's thread has, or will have once the candidate is added.
+pub fn Findings.thread_for(self, end: Number) -> Size { @thread_by_end.get(end) else @threads.size }
+
 // These are the counts, the records and the threads that the verdicts show.
 pub spec fn Findings.sum_up(self, judged: [Verdict]) -> Bool {
   @palindromes == judged.count(verdict => verdict.finds_palindrome)
@@ -51,12 +54,19 @@ spec fn is_thread_of(index: Size?, end: Number, judged: [Verdict]) -> Bool {
   at < seeds_in(judged).size and seeds_in(judged)[at].end == end.digits()
 }
 
+pub spec fn Findings.keeps_threads_of(self, earlier: Findings) -> Bool {
+  every end, index in earlier.thread_by_end { @thread_by_end.get(end) == index }
+}
+
 // The verdicts so far, which are only for proofs.
 type Judged = ProofOnly<List<Verdict>>
 
 // Counts a chase that's over.
 pub fn Findings.add(edit self, chase: Chase, judged: Judged) {
   claim if (old self).sum_up(judged) { @sum_up(judged + [verdict_of(chase)]) }
+  claim @keeps_threads_of(old self)
+  claim chase.has_palindrome()
+    or @thread_by_end.get(chase.number) == (old self).thread_for(chase.number)
 
   spec before = self
   if chase.has_palindrome() {
@@ -87,6 +97,36 @@ pub fn Findings.add(edit self, chase: Chase, judged: Judged) {
   prove if before.sum_up(judged) { is_index(@thread_by_end, all) } by {
     prove every end: Number { is_thread_of(@thread_by_end.get(end), end, all) } by {
       digits_decide_the_number(end, chase.number)
+    }
+  }
+}
+
+// A candidate whose thread is known, so that its chase needn't be finished.
+pub data Member { thread: Size, ended: ProofOnly<Chase> }
+
+// The member's chase does end on its thread's last number.
+pub spec fn Findings.has_thread_of(self, member: Member) -> Bool {
+  member.ended.is_over()
+    and not verdict_of(member.ended).finds_palindrome
+    and @thread_by_end.get(member.ended.number) == member.thread
+}
+
+pub fn Findings.add_member(edit self, member: Member, judged: Judged) {
+  claim if (old self).sum_up(judged) and (old self).has_thread_of(member) {
+    @sum_up(judged + [verdict_of(member.ended)])
+  }
+
+  spec before = self
+  @candidates += 1
+  @threads[member.thread].members += 1
+
+  spec all = judged + [verdict_of(member.ended)]
+  spec is_given = before.sum_up(judged) and before.has_thread_of(member)
+  prove all[..all.size - 1] == judged
+  prove if is_given { are_threads(@threads, all) } by { verdicts.each_thread_has_one_seed(judged) }
+  prove if is_given { is_index(@thread_by_end, all) } by {
+    prove every end: Number { is_thread_of(@thread_by_end.get(end), end, all) } by {
+      digits_decide_the_number(end, member.ended.number)
     }
   }
 }

@@ -31,7 +31,7 @@ fn number(value: Int) -> Number { Number.parse("{value}") else panic("not a numb
 pub fn survey_of(first: Int, last: Int, digits: Int, steps: Int) -> Job {
   var survey = Survey.new(Plan { first: number(first), last: number(last), digits })
   for _ in 0..steps {
-    var chase = survey.current else break
+    var chase = copy survey.current else break
     chase.advance(1)
     survey.catch_up(chase)
   }

@@ -12,12 +12,14 @@ const max_shortcuts = 1 << 14
 const max_remembered_digits = 1 << 25
 
 // A number, and the steps that it took to get there.
-data Stop { steps: Count, number: Number }
+pub data Stop { steps: Count, number: Number }
 
-spec fn Stop.of(self, chase: Chase) -> Chase { Chase { ..chase, steps: @steps, number: @number } }
+pub spec fn Stop.of(self, chase: Chase) -> Chase {
+  Chase { ..chase, steps: @steps, number: @number }
+}
 
 // Any chase that gets to `junction` goes on to `end`, with no palindrome or limit on the way.
-spec fn is_shortcut(junction: Number, end: Stop, digits: Int) -> Bool {
+pub spec fn is_shortcut(junction: Number, end: Stop, digits: Int) -> Bool {
   end.number.digits() == after_steps(junction.digits(), end.steps) and every step in 0..end.steps {
     not is_palindrome(after_steps(junction.digits(), step))
       and after_steps(junction.digits(), step).size < digits
@@ -25,7 +27,7 @@ spec fn is_shortcut(junction: Number, end: Stop, digits: Int) -> Bool {
 }
 
 // A chase that may take a shortcut, or leave one for others.
-pub type Runner { pub readonly chase: Chase, junction: Stop? }
+pub type Runner { pub readonly chase: Chase, pub readonly junction: Stop? }
   claim if @junction is some(junction) {
     junction.steps > 0 and junction.of(@chase).leads_to(@chase)
   }
@@ -36,42 +38,63 @@ pub spec fn Runner.is_right(self) -> Bool {
 
 pub fn Runner.new(take chase: Chase) -> Runner { Runner { chase, junction: none } }
 
-pub fn Runner.into_chase(take self) -> Chase { take @chase }
+// Makes a junction of the number that the chase has reached.
+pub fn Runner.mark_junction(edit self) {
+  require @chase.steps > 0
+  claim @chase == (old self).chase
+  claim if (old self).is_right() { @is_right() }
 
-// Takes a shortcut if there is one, or else up to `step_budget` steps beyond the junction.
-pub fn Runner.advance(edit self, shortcuts: Shortcuts, step_budget: Int, cores: Int = 1) {
+  @junction = Stop { steps: @chase.steps, number: @chase.number }
+}
+
+pub fn Runner.advance(edit self, step_budget: Int, cores: Int = 1) {
   require step_budget > 0, cores > 0
-  require @chase.limits == Limits { digits: shortcuts.digits }
   claim @chase.start == (old @chase).start and @chase.limits == (old @chase).limits
   claim if (old self).is_right() { @is_right() }
 
-  if @chase.steps == 0 {
-    go_to_junction(edit @chase, step_budget)
-    proof chase.a_chase_stays_right(old @chase, @chase)
-    if @chase.ending() is not none { return }
-    @junction = Stop { steps: @chase.steps, number: @chase.number }
-  }
+  @chase.advance(step_budget, cores)
+  proof chase.a_chase_stays_right(old @chase, @chase)
+  proof if @junction is some(junction) { legs_join_up(junction.of(old @chase), old @chase, @chase) }
+}
+
+// Takes a new chase to its end, by a shortcut if there is one.
+pub fn Runner.finish(edit self, shortcuts: Shortcuts) {
+  require @junction is none, @chase.limits == Limits { digits: shortcuts.digits }
+  claim @chase.start == (old @chase).start and @chase.limits == (old @chase).limits
+  claim if (old self).is_right() { @is_right() }
+
+  go_to_junction(edit @chase)
+  proof chase.a_chase_stays_right(old @chase, @chase)
+  if @chase.ending() is not none { return }
 
   spec paused = @chase
-  if @junction is some(junction) and shortcuts.ends.get(junction.number) is some(end) {
-    @chase.steps = junction.steps + end.steps
+  if shortcuts.ends.get(@chase.number) is some(end) {
+    @chase.steps += end.steps
     @chase.number = end.number
-    prove junction.of(paused).leads_to(@chase)
-    @junction = none
+    proof chase.a_chase_stays_right(paused, @chase)
   } else {
-    @chase.advance(step_budget, cores)
-    proof if @junction is some(junction) { legs_join_up(junction.of(paused), paused, @chase) }
+    @mark_junction()
+    @advance(Int.max_value())
   }
 }
 
-fn go_to_junction(edit chase: Chase, step_budget: Int) {
-  require step_budget > 0
+// Lets the chase go on to a higher limit, with no junction yet.
+pub fn Runner.deepen(edit self, digits: Count) {
+  require digits >= @chase.limits.digits
+  claim @chase == Chase { ..old @chase, limits: Limits { ..old @chase.limits, digits } }
+  claim if (old self).is_right() { @is_right() }
+
+  @junction = none
+  @chase.limits.digits = digits
+}
+
+fn go_to_junction(edit chase: Chase) {
   claim (old chase).leads_to(chase) and (chase.steps > 0 or chase.is_over())
 
   limit = chase.limits.digits
   length = chase.number.digit_count().round_up(junction_spacing) + junction_spacing
   chase.limits.digits = min(length, limit)
-  chase.advance(step_budget)
+  chase.advance(Int.max_value())
   chase.limits.digits = limit
 }
 

@@ -4,7 +4,7 @@ fn new_chase(start: Int, digits: Int) -> Chase {
 
 fn Shortcuts.learn_from(edit self, start: Int) {
   var runner = Runner.new(new_chase(start, @digits))
-  runner.advance(self, Int.max_value())
+  runner.finish(self)
   @learn(runner)
 }
 
@@ -17,7 +17,7 @@ test "a chase that joins another skips to its own end and step count" {
   var alone = new_chase(later, shortcuts.digits)
   var runner = Runner.new(alone)
   alone.advance(Int.max_value())
-  runner.advance(shortcuts, 40)
+  runner.finish(shortcuts)
   expect runner.chase == alone and runner.junction is none
 }
 

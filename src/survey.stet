@@ -1,7 +1,7 @@
 // A survey judges each number in a range by its chase.
 import bytes { Bytes }
 import ./chase { Chase, Count, Limits }
-import ./findings { Findings }
+import ./findings { Findings, Member }
 import ./number { Number }
 import ./pencil { counted_on, whole_value }
 import ./verdicts { Verdict, verdicts_from }
@@ -133,15 +133,17 @@ pub fn Survey.move_end(edit self, last: Number) {
 }
 
 // Takes a later state of the current chase. If that's over, the next number's chase begins.
-pub fn Survey.catch_up(edit self, take chase: Chase) {
+pub fn Survey.catch_up(edit self, chase: Chase) {
   require not @is_over()
   claim @plan == old @plan
-  claim if (old self).is_right() and @plan.has_chase((old self).finished(), old chase) {
-    @is_right()
-  }
+  claim if (old self).is_right() and @plan.has_chase((old self).finished(), chase) { @is_right() }
 
-  claim @finished() == (old self).finished() + if (old chase).is_over() { 1 } else { 0 }
-  claim @is_over() == ((old chase).is_over() and (old chase).start == @plan.last)
+  claim @finished() == (old self).finished() + if chase.is_over() { 1 } else { 0 }
+  claim @is_over() == (chase.is_over() and (old @current)?.start == @plan.last)
+  claim @findings.keeps_threads_of(old @findings)
+  claim if chase.ending() == :digit_limit {
+    @findings.thread_by_end.get(chase.number) == (old @findings).thread_for(chase.number)
+  }
 
   if chase.ending() is none {
     @current = chase
@@ -150,13 +152,41 @@ pub fn Survey.catch_up(edit self, take chase: Chase) {
 
   proof if chase.is_right() { verdicts.a_finished_chase_gives_the_verdict(chase) }
   @findings.add(chase, proof_only(@plan.verdicts(@finished())))
+  @move_on()
+}
+
+// Counts the current number in a thread that's already found.
+pub fn Survey.add_member(edit self, member: Member) {
+  require not @is_over()
+  claim @plan == old @plan and @finished() == (old self).finished() + 1
+  claim identical(@findings.thread_by_end, old @findings.thread_by_end)
+  claim if (old self).is_right()
+      and @plan.has_chase((old self).finished(), member.ended)
+      and (old @findings).has_thread_of(member) {
+    @is_right() and @is_over() == (member.ended.start == @plan.last)
+  }
+
+  proof if member.ended.is_right() and member.ended.is_over() {
+    verdicts.a_finished_chase_gives_the_verdict(member.ended)
+  }
+
+  @findings.add_member(member, proof_only(@plan.verdicts(@finished())))
+  @move_on()
+}
+
+// Goes on to the number after the one that has just been counted, if there is one.
+fn Survey.move_on(edit self) {
+  proved require @finished() > 0
+
+  edit chase = @current else panic("a number was counted")
   if chase.start == @plan.last {
     @current = none
   } else {
-    proof pencil.counting_adds(@plan.first.digits(), (old self).finished())
+    proof pencil.counting_adds(@plan.first.digits(), @finished() - 1)
     proof pencil.the_value_decides_the_digits(chase.start.digits(), @plan.last.digits())
     chase.start.add_one()
-    @current = Chase.new(chase.start, chase.limits)
+    chase.steps = 0
+    chase.number = chase.start
   }
 }
 

@@ -20,7 +20,7 @@ test "after every step, the report is the model's for the numbers that are finis
 
 fn Survey.take_steps(edit self, steps: Int) {
   for _ in 0..steps {
-    var chase = @current else return
+    var chase = copy @current else return
     chase.advance(1)
     @catch_up(chase)
   }

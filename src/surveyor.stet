@@ -1,6 +1,9 @@
-// Does a survey's work. The cores scout the coming numbers, which finishes every short chase. A
-// long one is then finished in its turn, when it has all the cores and is saved as it goes.
-import ./chase { Chase, batch_steps }
+// Does a survey's work. The cores scout the coming numbers as far as their landmarks, and then one
+// member of each new thread further, which finishes every short chase. A long one is then finished
+// in its turn, when it has all the cores and is saved as it goes.
+import ./chase { Chase, Count, Limits, batch_steps }
+import ./landmarks { Landmarks, landmark_length }
+import ./number { Number }
 import ./pencil { counted_on }
 import ./shortcuts { Runner, Shortcuts }
 import ./survey { Plan, Survey }
@@ -16,7 +19,8 @@ const words_per_batch = 1 << 25
 // None of this is saved, and a survey can go on with a new surveyor at any time.
 pub type Surveyor {
   scouted: List<Runner>,  // the coming numbers' chases, with the survey's current one last
-  shortcuts: Shortcuts,
+  shortcuts: Shortcuts,   // as far as the landmarks
+  landmarks: Landmarks,
 }
 
 // Read from the last, the runners have the range's numbers from `index` on, and none beyond it.
@@ -32,10 +36,13 @@ spec fn are_coming(runners: [Runner], plan: Plan, index: Int) -> Bool {
 pub spec fn Surveyor.is_on_course(self, survey: Survey) -> Bool {
   survey.is_right()
     and are_coming(@scouted, survey.plan, survey.finished())
+    and @landmarks.are_right(survey.plan.digits, survey.findings)
     and (@scouted.size == 0 or survey.current is not none)
 }
 
-pub fn Surveyor.new() -> Surveyor { Surveyor { scouted: [], shortcuts: Shortcuts.new(0) } }
+pub fn Surveyor.new() -> Surveyor {
+  Surveyor { scouted: [], shortcuts: Shortcuts.new(0), landmarks: Landmarks.new() }
+}
 
 // Does one batch of work. The count of cores only says how to share it out.
 pub fn Surveyor.advance(edit self, edit survey: Survey, cores: Int) {
@@ -44,20 +51,27 @@ pub fn Surveyor.advance(edit self, edit survey: Survey, cores: Int) {
   claim if (old self).is_on_course(old survey) { @is_on_course(survey) }
 
   current = survey.current else return
-  if @shortcuts.digits != survey.plan.digits { @shortcuts = Shortcuts.new(survey.plan.digits) }
-
-  // A resumed chase may be too long by now to take a scout's steps in one batch.
-  if @scouted.is_empty() and current.steps > 0 { @scouted = line_up(survey, 1) }
   if edit @scouted.last() is some(runner) {
-    runner.advance(@shortcuts, batch_steps(current.number), cores)
+    if runner.junction is none {
+      scout_new_threads(edit @scouted, @landmarks, cores)
+    } else {
+      runner.advance(batch_steps(current.number), cores)
+    }
+  } else if current.steps > 0 {
+    // A resumed chase may be too long by now to take a scout's steps in one batch.
+    var runner = Runner.new(current)
+    runner.mark_junction()
+    runner.advance(batch_steps(current.number), cores)
+    @scouted = [runner]
   } else {
-    @scouted = scout(survey, @shortcuts, cores)
+    @scouted = scout(survey, edit @shortcuts, cores)
   }
 
+  prove if (old self).is_on_course(survey) { are_coming(@scouted, survey.plan, survey.finished()) }
   @hand_in(edit survey)
 }
 
-// Gives the survey each chase in turn, up to and including the first that isn't over.
+// Gives the survey each chase in turn, up to and including the first whose end isn't known.
 fn Surveyor.hand_in(edit self, edit survey: Survey) {
   claim survey.plan == (old survey).plan
   claim if (old self).is_on_course(old survey) { @is_on_course(survey) }
@@ -65,53 +79,95 @@ fn Surveyor.hand_in(edit self, edit survey: Survey) {
   while @scouted.pop() is some(runner) {
     invariant if (old self).is_on_course(old survey) { @is_on_course(survey) }
 
-    if runner.chase.ending() is none {
+    if runner.chase.ending() is not none {
+      @landmarks.learn(runner, survey.findings)
+      survey.catch_up(runner.chase)
+    } else if @landmarks.member_at(runner.chase) is some(member) {
+      proof if (old self).is_on_course(old survey) {
+        chase.a_chase_stays_right(runner.chase, member.ended)
+      }
+
+      survey.add_member(member)
+    } else {
       survey.catch_up(runner.chase)
       @scouted.push(runner)
       return
     }
-
-    @shortcuts.learn(runner)
-    survey.catch_up(runner.into_chase())
   }
 }
 
 // Returns up to `size` runners, for the survey's current number and those after it, in reverse.
-fn line_up(survey: Survey, size: Int) -> List<Runner> {
-  claim if survey.is_right() { are_coming(result, survey.plan, survey.finished()) }
+fn line_up(survey: Survey, size: Int, digits: Count) -> List<Runner> {
+  spec plan = Plan { ..survey.plan, digits }
+  claim if survey.is_right() { are_coming(result, plan, survey.finished()) }
 
   current = survey.current else return []
-  var runners: List<Runner> = [Runner.new(current)], start = copy current.start
+  var start = copy current.start
+  var runners: List<Runner> = [Runner.new(Chase.new(start, Limits { digits }))]
   while runners.size < size and start != survey.plan.last {
     invariant runners.size > 0 and start == runners[runners.size - 1].chase.start
     invariant if survey.is_right() {
       every at in 0..runners.size {
         runners[at].is_right()
-          and survey.plan.has_chase(survey.finished() + at, runners[at].chase)
+          and plan.has_chase(survey.finished() + at, runners[at].chase)
           and (at == runners.size - 1 or runners[at].chase.start != survey.plan.last)
       }
     }
 
     start.add_one()
-    runners.push(Runner.new(Chase.new(start, current.limits)))
+    runners.push(Runner.new(Chase.new(start, Limits { digits })))
   }
 
   runners.reverse()
   runners
 }
 
-fn scout(survey: Survey, shortcuts: Shortcuts, cores: Int) -> List<Runner> {
+// Returns how many steps a scout is allowed toward this limit, and how many scouts make a batch.
+fn scouting_party(from: Number, digits: Count, cores: Int) -> (Int, Int) {
+  // A digit takes 2.4 steps on average, and a step's overhead is worth 16 words.
+  digits_to_gain = (digits - from.digit_count()).clamp(4, max_scout_steps / 4)
+  steps = 4 * digits_to_gain
+  words_per_chase = steps * (16 + from.words.size + digits_to_gain / 32)
+  (steps, min(cores * words_per_batch.ceil_div(words_per_chase), max_batch_size))
+}
+
+// Takes the coming numbers as far as their landmarks.
+fn scout(survey: Survey, edit shortcuts: Shortcuts, cores: Int) -> List<Runner> {
   claim if survey.is_right() { are_coming(result, survey.plan, survey.finished()) }
 
   current = survey.current else return []
+  digits = min(landmark_length(current.start), survey.plan.digits)
+  if shortcuts.digits != digits { shortcuts = Shortcuts.new(digits) }
 
-  // A digit takes 2.4 steps on average, and a step's overhead is worth 16 words.
-  digits_to_gain = (survey.plan.digits - current.start.digit_count()).clamp(4, max_scout_steps / 4)
-  steps = 4 * digits_to_gain
-  words_per_chase = steps * (16 + current.start.words.size + digits_to_gain / 32)
-  size = min(cores * words_per_batch.ceil_div(words_per_chase), max_batch_size)
+  (_, size) = scouting_party(current.start, digits, cores)
+  var runners = line_up(survey, size, digits)
+  runners.parallel_each((_, edit runner) => runner.finish(shortcuts))
+  for edit runner in runners {
+    shortcuts.learn(runner)
+    runner.deepen(survey.plan.digits)
+  }
 
-  var runners = line_up(survey, size)
-  runners.parallel_each((_, edit runner) => runner.advance(shortcuts, steps))
   runners
+}
+
+// Takes the next few runners on from landmarks that are new. Only one goes on from each.
+fn scout_new_threads(edit runners: [Runner], landmarks: Landmarks, cores: Int) {
+  claim every plan: Plan, index: Int {
+    if are_coming(old runners, plan, index) { are_coming(runners, plan, index) }
+  }
+
+  next = runners[runners.size - 1].chase
+  (steps, size) = scouting_party(next.number, next.limits.digits, cores)
+  var chosen = Set<Number>(), from = runners.size
+  while from > 0 and chosen.size < size {
+    from -= 1
+    chase = runners[from].chase
+    if chase.ending() is none and landmarks.member_at(chase) is none and chosen.add(chase.number) {
+      runners[from].mark_junction()
+    }
+  }
+
+  runners[from..].parallel_each((_, edit runner) => {
+    if runner.junction is not none { runner.advance(steps) }
+  })
 }

@@ -34,6 +34,10 @@ test "chases that outlast their scouting are finished in their turn" {
   expect_model_report(1493, 6, 4400, each(1, 2))
 }
 
+test "members that are counted at their landmarks are counted in the right threads" (seed: u64) {
+  expect_model_report(each(689, 1494), 400, each(200, 201, 230), seed)
+}
+
 test "a resumed chase goes on from its saved step, by an ordinary batch" {
   var survey = Survey.new(Plan { first: number(196), last: number(200), digits: 100_000 })
   var first = Surveyor.new(), second = Surveyor.new()
@@ -69,4 +73,19 @@ test "only a thread's first member is chased far, wherever the others join it" (
   }
 
   expect survey.findings.threads.size == met.size
+}
+
+test "no thread is forgotten, however many there are" {
+  first: i128 = 314_159_265_358_979_323_846_264_338_327_950_288
+  var survey = Survey.new(Plan { first: number(first), last: number(first + 20_000), digits: 210 })
+  var surveyor = Surveyor.new()
+  while not survey.is_over() { surveyor.advance(edit survey, 4) }
+
+  // That's more threads than there can be shortcuts.
+  threads = copy survey.findings.threads
+  expect threads.size > 1 << 14
+  for at in 0..threads.size by 100 {
+    expect surveyor.batches_for(edit survey, threads[at].seed) == 1
+    expect survey.findings.threads[at].members == threads[at].members + 1
+  }
 }
