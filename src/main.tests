@@ -1,6 +1,6 @@
 // These tests run the real main on a simulated machine.
 import ./checkpoint
-import ./samples { random_digits, survey_of }
+import ./samples { random_digits, survey_of, chase_after }
 import ./schoolbook
 import server/scenarios {
   CommandResult, HostProcess, check_all_or_nothing, check_concurrent, power_loss, read_file_bytes,
@@ -672,5 +672,15 @@ test "runs with different ends share a checkpoint, which keeps the furthest" wit
 test "the help describes --last" with scenarios {
   with_tool(() => {
     expect run_command("resume --help").stdout.contains("--last NUMBER")
+  })
+}
+
+test "on a full disk, a plain resume stops at once" with scenarios {
+  file = checkpoint.encode(each(chase_after(196, 5, 50), survey_of(195, 200, 20, 9)))
+  with_tool(() => {
+    write_file("saved", file)
+    set_disk_fault(:full)
+    expect run_command("resume saved") == refusal("\"saved\": the disk is full")
+    expect read_file_bytes("saved") == file
   })
 }

@@ -1,5 +1,6 @@
 // Numbers and surveys for the tests to work on.
 import random
+import ./chase { Chase, Limits }
 import ./job { Job }
 import ./number { Number }
 import ./survey { Plan, Survey }
@@ -26,6 +27,13 @@ pub fn late_palindrome() -> Text { "1186060307891929990{"0".repeat(9000)}1186060
 pub fn late_long_carry() -> Text { "10004589".repeat(1625) }
 
 fn number(value: Int) -> Number { Number.parse("{value}") else panic("not a number") }
+
+// Returns a chase that has taken this many steps toward its limit.
+pub fn chase_after(start: Int, steps: Int, limit: Int) -> Job {
+  var chase = Chase.new(number(start), Limits { steps: limit })
+  chase.advance(steps)
+  :chase(chase)
+}
 
 // Returns a survey whose chases have taken this many steps between them, or else are all over.
 pub fn survey_of(first: Int, last: Int, digits: Int, steps: Int) -> Job {
