@@ -24,6 +24,8 @@
 12. A bad command line leaves the checkpoint exactly as it was.
 13. A deep survey's time grows with its threads, and not with how many members each has. At any
     limit, it's about that of chasing each seed once, plus surveying the range at the default limit.
+14. A run that has work to do, and can't write its checkpoint when it begins, stops before its first
+    step.
 
 ## Other rules
 A *run* is of a chase or of a survey.
@@ -43,8 +45,10 @@ A *run* is of a chase or of a survey.
   in the checkpoint (rule 9), and a later extension goes on from them.
 - A survey looks up to one batch of numbers ahead, and remembers how to tell each thread's members
   early. Neither is saved, so after a resume each thread's next member is chased in full.
-- A run saves its checkpoint before its first step, and stops at once if it can't. If a later save
-  fails, it warns and carries on. If the last one fails, it still prints its result, and exits with 1.
+- A `resume` with nothing left to do writes its checkpoint only if that changes it, so it can still
+  print its result on a full disk.
+- If a save fails after the first step, the run warns and carries on. If the last one fails, it still
+  prints its result, and exits with 1.
 - A save leaves the file alone if another run has taken the same chase or survey further. It fails if
   the file now holds the other kind, a chase from another starting number, or a survey with another
   FIRST or digit limit.

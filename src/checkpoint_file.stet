@@ -1,5 +1,6 @@
 // Keeps a job in a file. Every write replaces the file whole, so a crash can't leave half of one.
 import error
+import file_changes
 import io
 import ./checkpoint
 import ./job { Job }
@@ -26,15 +27,40 @@ pub fn load(path: Path) -> Job {
 
 // Another run may have written the file since this one read it, so look before replacing it.
 // Runs take turns, and this fails if its turn hasn't come within `wait`.
-pub fn save(path: Path, job: Job, wait: Duration = forever) {
+// Returns whether it wrote the file, which it doesn't if that would change nothing.
+pub fn save(path: Path, job: Job, wait: Duration = forever) -> ignorable Bool {
   claim never uses files except [io.update]
   claim if succeeds { io.update(path: path) returned _ }
 
+  var is_changed = false
   io.update(path, wait: wait, contents => {
     claim if succeeds { replacement(contents, job) == result }
 
-    replacement(contents, job) else fail clash(path, contents, job)
+    file = replacement(contents, job) else fail clash(path, contents, job)
+    is_changed = contents != file[..]
+    file
   })
+
+  is_changed
+}
+
+// Writes the file again just as it is, to find out whether it can be written.
+pub fn rewrite(path: Path) {
+  claim never uses files except [files.read, file_changes.Snapshot.replace_if_unchanged]
+  claim before file_changes.Snapshot.replace_if_unchanged(seen, to, file, _) {
+    to == path and seen.bytes is some(contents) and contents == file
+  }
+
+  claim if succeeds { file_changes.Snapshot.replace_if_unchanged returned _ }
+
+  loop {
+    seen = file_changes.snapshot(path)
+    contents = seen.bytes else fail io.error(path, :missing)
+
+    // That another run has just saved doesn't show that this one can.
+    seen.replace_if_unchanged(path, contents) catch io.Error { reason: :changed, .. } { continue }
+    return
+  }
 }
 
 fn clash(path: Path, contents: [u8]?, job: Job) -> error.Error {

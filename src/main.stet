@@ -15,8 +15,13 @@ import ./report
 import ./survey { Plan, Survey }
 import ./surveyor { Surveyor }
 
-// No file is written but by these two, which don't replace saved progress.
-claim never uses files except [files.read, checkpoint_file.create, checkpoint_file.save]
+// No file is written but by these, which don't replace saved progress.
+claim never uses files except [
+  files.read,
+  checkpoint_file.create,
+  checkpoint_file.save,
+  checkpoint_file.rewrite,
+]
 
 const marathon_digits = 1_000_000
 
@@ -312,6 +317,13 @@ fn resume(checkpoint: Path, options: Resume) -> u8 {
     }
   }
 
+  // No work is begun until the file has really been written.
+  claim before run_job(first, _, _) {
+    first.is_over()
+      or checkpoint_file.save(path: checkpoint) returned true
+      or checkpoint_file.rewrite(checkpoint) returned _
+  }
+
   new_end = options.new_end()
   var job = checkpoint_file.load(checkpoint)
   if options.run.limits() is some(limits) {
@@ -324,7 +336,8 @@ fn resume(checkpoint: Path, options: Resume) -> u8 {
   if new_end is some(last) { move_end(edit job, last) }
 
   // This records any new limits or end, and finds out before the work whether it can be saved.
-  checkpoint_file.save(checkpoint, job)
+  is_written = checkpoint_file.save(checkpoint, job)
+  if not is_written and not job.is_over() { checkpoint_file.rewrite(checkpoint) }
   run_job(job, checkpoint, options.run.session)
 }
 
@@ -354,7 +367,9 @@ fn dispatch(command: Command) -> u8 {
 fn main() -> u8 {
   // A bad command line writes no file.
   claim if result == 2 {
-    checkpoint_file.create never called and checkpoint_file.save never called
+    checkpoint_file.create never called
+      and checkpoint_file.save never called
+      and checkpoint_file.rewrite never called
   }
 
   command = cli.read<Command>("marathon") catch e { return cli.report(e) }

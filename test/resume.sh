@@ -22,6 +22,15 @@ stop_with KILL 137
 stop_with TERM 143
 stop_with INT 130
 
+# With no room for its checkpoint, a plain resume stops before its first step.
+cp saved earlier
+code=0
+(ulimit -f 1; exec timeout 20 "$PROGRAM" resume saved) > printed 2> log || code=$?
+[ "$code" = 1 ]
+[ ! -s printed ]
+[ "$(wc -l < log)" = 1 ]
+cmp saved earlier
+
 steps=$("$PROGRAM" show saved 2>&1 > /dev/null | sed 's/.* after //; s/[^0-9]//g')
 steps=$((steps + 50000))
 "$PROGRAM" resume saved --steps "$steps" > resumed 2> resumed.log
