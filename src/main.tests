@@ -739,3 +739,34 @@ test "a resume with nothing left to do doesn't need room to save" with scenarios
     expect expected.exit_code == 0 and run_command("resume saved") == expected
   })
 }
+
+test "a survey of a 200-digit number needs --digits" with scenarios {
+  long = "1" + "0".repeat(199)
+  with_tool(() => {
+    result = run_command("survey {long} {long}")
+    expect result.exit_code == 2 and result.stdout == "" and result.stderr.contains("--digits")
+    expect run_command("survey {long} {long} --digits 300").stdout
+      == "record {long} 1 1{"0".repeat(198)}1\nsurveyed 1 palindromes 1 candidates 0 threads 0\n"
+    expect run_command("survey {long} {long} --digits 200").stdout
+      == "seed {long} 1\nsurveyed 1 palindromes 0 candidates 1 threads 1\n"
+  })
+}
+
+test "only a new survey's LAST has to be under the default limit" with scenarios {
+  (first, nines, long) = ("9".repeat(198) + "8", "9".repeat(199), "1" + "0".repeat(199))
+  with_tool(() => {
+    result = run_command("survey {first} {long} --checkpoint saved")
+    expect result.exit_code == 2 and result.stdout == "" and result.stderr.contains("--digits")
+    expect read_file_bytes("saved") is none
+
+    seeds = "seed {first} 1\nseed {nines} 1\n"
+    expect run_command("survey {first} 0{nines} --checkpoint saved").stdout
+      == "{seeds}surveyed 2 palindromes 0 candidates 2 threads 2\n"
+    for command in ["resume saved --last {long}", "resume saved"] {
+      extended = run_command(command)
+      expect extended.exit_code == 0
+      expect extended.stdout
+        == "{seeds}seed {long} 1\nsurveyed 3 palindromes 0 candidates 3 threads 3\n"
+    }
+  })
+}
