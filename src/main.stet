@@ -5,7 +5,7 @@ import io
 import sockets
 import system
 import unix
-import ./chase { Chase, Count, Limits, batch_steps, legs_join_up }
+import ./chase { Chase, Count, Limits, batch_steps, legs_join_up, must_stop }
 import ./checkpoint_file
 import ./job { Job }
 import ./number { Number }
@@ -24,6 +24,7 @@ claim never uses files except [
 ]
 
 const marathon_digits = 1_000_000
+const survey_digits = 200
 
 // A terminal isn't flooded with more digits than this. A file or a pipe gets them all.
 const max_digits_on_terminal = 1000
@@ -61,7 +62,7 @@ data Run {
 }
 
 data SurveyOptions {
-  digits: Count = 200,    // stop each chase when its number has N digits
+  digits: Count?,         // stop each chase when its number has N digits (200 by default)
   checkpoint: cli.File?,  // save progress in this new file
   session: SessionOptions,
 }
@@ -264,7 +265,14 @@ fn start_survey(first: Str, last: Str, options: SurveyOptions) -> u8 {
       and survey.finished() == 0
       and Number.parse(first) == survey.plan.first
       and Number.parse(last) == survey.plan.last
-      and survey.plan.digits == options.digits
+      and survey.plan.digits == (options.digits else 200)
+  }
+
+  // Unless the user chose the limit, no number is called a candidate without taking a step.
+  claim before run_job(job, _, _) {
+    options.digits is not none
+      or (job is :survey(survey)
+        and not must_stop(survey.plan.limits(), 0, survey.plan.last.digits()))
   }
 
   claim before run_job(job, file, _) {
@@ -272,7 +280,8 @@ fn start_survey(first: Str, last: Str, options: SurveyOptions) -> u8 {
       and if file is some(path) { checkpoint_file.create(path, job) returned _ }
   }
 
-  plan = Plan { first: range_end(first), last: range_end(last), digits: options.digits }
+  digits = options.digits else survey_digits
+  plan = Plan { first: range_end(first), last: range_end(last), digits }
   if plan.first.is_above(plan.last) { fail Misuse { message: "FIRST can't be above LAST" } }
 
   job = Job.survey(Survey.new(plan))
