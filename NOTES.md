@@ -33,7 +33,8 @@ A *run* is of a chase or of a survey.
   after one step, and 9999 can be chased like 196.
 - A chase that meets a palindrome and a limit on the same step reports the palindrome.
 - A limit that's already met takes no steps, and never winds a chase back. So in a survey, a number
-  that's already as long as the limit is a candidate that ends on itself.
+  that's already as long as the limit is a candidate that ends on itself. `resume --last` can
+  take in such numbers even if the limit was the default.
 - A starting number's leading zeros are dropped. In a `--from` file, white space is skipped.
 - An interrupted run prints no number or report, and ends by the signal that it received. That's so
   even if it reached its end meanwhile, or the last save failed.

@@ -283,6 +283,11 @@ fn start_survey(first: Str, last: Str, options: SurveyOptions) -> u8 {
   digits = options.digits else survey_digits
   plan = Plan { first: range_end(first), last: range_end(last), digits }
   if plan.first.is_above(plan.last) { fail Misuse { message: "FIRST can't be above LAST" } }
+  if options.digits is none and plan.last.digit_count() >= survey_digits {
+    fail Misuse {
+      message: "LAST has {survey_digits} digits or more, so give a limit with --digits",
+    }
+  }
 
   job = Job.survey(Survey.new(plan))
   checkpoint = options.checkpoint?.path()
