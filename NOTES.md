@@ -35,7 +35,7 @@ A *run* is of a chase or of a survey.
 - A limit that's already met takes no steps, and never winds a chase back. So in a survey, a number
   that's already as long as the limit is a candidate that ends on itself. `resume --last` can
   take in such numbers even if the limit was the default.
-- A starting number's leading zeros are dropped. In a `--from` file, white space is skipped.
+- A starting number's leading zeros are dropped.
 - An interrupted run prints no number or report, and ends by the signal that it received. That's so
   even if it reached its end meanwhile, or the last save failed.
 - Signals, saves and progress wait for the end of a batch of 256 to 4,096 steps. At a million digits

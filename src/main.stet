@@ -45,7 +45,7 @@ type Command =
   | show(checkpoint: cli.File)  // print a checkpoint's number and step count, or its report
 
 data Start {
-  from: cli.File?,        // read the starting number from a file
+  from: cli.File?,        // start from a file that holds one number; white space is skipped
   checkpoint: cli.File?,  // save progress in this new file
   run: Run,
 }

@@ -770,3 +770,11 @@ test "only a new survey's LAST has to be under the default limit" with scenarios
     }
   })
 }
+
+test "a --from file holds one number over any count of lines, as the help says" with scenarios {
+  with_tool(() => {
+    write_file("wrapped", "196\n879\n")
+    expect run_command("start --from wrapped --steps 1").stdout == "1175570\n"
+    expect run_command("start --help").stdout.contains("holds one number; white space is skipped")
+  })
+}
