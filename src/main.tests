@@ -778,3 +778,18 @@ test "a --from file holds one number over any count of lines, as the help says" 
     expect run_command("start --help").stdout.contains("holds one number; white space is skipped")
   })
 }
+
+test "a deep survey reports what an ordinary one does" with scenarios {
+  with_tool(() => {
+    expect run_command("survey 190 400 --digits 3000").stdout == """
+      record 190 7 45254
+      record 193 8 233332
+      record 266 11 88555588
+      record 276 15 8836886388
+      record 286 23 8813200023188
+      seed 196 3
+      surveyed 211 palindromes 208 candidates 3 threads 1
+
+      """
+  })
+}
