@@ -793,3 +793,14 @@ test "a deep survey reports what an ordinary one does" with scenarios {
       """
   })
 }
+
+test "a run that undoes a new end says so" with scenarios {
+  with_tool(() => {
+    process = start_long_chase(long_survey)
+
+    // This is what an interrupted `resume saved --last 90000` leaves.
+    write_file("saved", checkpoint.encode(survey_of(190, 90_000, 8000, 9)))
+    expect process.wait_for_exit(1m) == 0
+    expect process.stderr().contains("with LAST 90000, but this run has LAST 200.")
+  })
+}
