@@ -804,3 +804,36 @@ test "a run that undoes a new end says so" with scenarios {
     expect process.stderr().contains("with LAST 90000, but this run has LAST 200.")
   })
 }
+
+fn warnings(process: HostProcess) -> List<Text> {
+  process.stderr().lines().filter(line => line.contains("warning")).map(line => copy line)
+}
+
+test "whenever two runs overlap, a new end or limit is either kept or warned of" with scenarios {
+  (command, option, old_goal) = each(
+    (long_survey, "--last 195", "LAST 200"),
+    (long_survey, "--last 198", "LAST 200"),
+    (long_survey, "--last 205", "LAST 200"),
+    (long_chase, "--steps 9000", "--digits 5000"),
+    (long_chase, "--digits 6000", "--digits 5000"),
+  )
+  (new_goal, moment) = (option.replace("--last", "LAST"), each(0, 20, 50))
+  with_tool(() => {
+    process = start_long_chase("{command} --quiet")
+    process.signal(:stop)
+    rival = start_command("resume saved {option} --save-every 0s --quiet")
+    scenarios.wait(10ms + 1ms * moment)
+    process.signal(:cont)
+    expect process.wait_for_exit(1m) == 0 and rival.wait_for_exit(1m) == 0
+
+    told = warnings(process) + warnings(rival)
+    expect warnings(process).size <= 1 and warnings(rival).size <= 1
+    expect told.all(line => line.contains(old_goal) and line.contains(new_goal))
+
+    // If the option was kept, giving it again makes no difference.
+    file = read_file_bytes("saved")
+    is_kept =
+      run_command("resume saved {option}").exit_code == 0 and read_file_bytes("saved") == file
+    expect is_kept or told.size > 0
+  })
+}
