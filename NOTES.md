@@ -55,12 +55,15 @@ A *run* is of a chase or of a survey.
   FIRST or digit limit.
 - Runs that share a checkpoint each keep their own LAST, or their own limits for a chase. The file has
   those of the run that's furthest on, or of the later save if they're level.
+- A first save that just replaces the LAST or limits that the run read gives no warning. It does warn
+  if the file keeps them, because another run has since taken it further.
 - A save replaces a file that has stopped being any good checkpoint during the run, so anything else
   that's put under that name is lost.
 - A build from before `--last` takes a survey that this one has saved for a damaged checkpoint.
 - Two runs take turns to save. A run's first save waits for its turn as long as it takes, and a later
   one fails after five seconds.
 - Progress is redrawn in place on a terminal. Elsewhere it's a line every five seconds.
-- While nobody reads standard error, the run goes on, and its progress and warnings are dropped. The
-  closing messages do wait for a reader, but an interrupted run gives them only five seconds. If a
+- While nobody reads standard error, the run goes on, and its progress and warnings are dropped. But
+  the one about another LAST or other limits is tried again at each save, and with the closing
+  messages. Those do wait for a reader, but an interrupted run gives them only five seconds. If a
   terminal stalls partway through a line, the run waits for it.

@@ -3,7 +3,7 @@ import error
 import file_changes
 import io
 import ./checkpoint
-import ./job { Job }
+import ./job { Goal, Job }
 
 // Never overwrites, so repeating a command can't wipe out the progress that it made.
 pub fn create(path: Path, job: Job) {
@@ -25,18 +25,28 @@ pub fn load(path: Path) -> Job {
   checkpoint.decode(io.read(path)) else fail error.other("{path} is damaged, or isn't a checkpoint")
 }
 
+// A save found this goal in the file, and not its own job's.
+pub data OtherGoal { goal: Goal, is_kept: Bool }
+
 // Another run may have written the file since this one read it, so look before replacing it.
 // Runs take turns, and this fails if its turn hasn't come within `wait`.
-// Returns whether it wrote the file, which it doesn't if that would change nothing.
-pub fn save(path: Path, job: Job, wait: Duration = forever) -> ignorable Bool {
+// Returns whether it wrote the file, which it doesn't if that would change nothing. If it finds
+// another goal there, it sets `other_goal`, even if it goes on to fail.
+pub fn save(
+  path: Path,
+  job: Job,
+  edit other_goal: OtherGoal?,
+  wait: Duration = forever,
+) -> ignorable Bool {
   claim never uses files except [io.update]
   claim if succeeds { io.update(path: path) returned _ }
 
   var is_changed = false
   io.update(path, wait: wait, contents => {
-    claim if succeeds { replacement(contents, job) == result }
+    claim if succeeds { replacement(contents, job)?.file == result }
 
-    file = replacement(contents, job) else fail clash(path, contents, job)
+    Replacement { file, found } = replacement(contents, job) else fail clash(path, contents, job)
+    if found is not none { other_goal = found }
     is_changed = contents != file[..]
     file
   })
@@ -90,16 +100,18 @@ spec fn has_progress_of(kept: Job, job: Job) -> Bool {
   }
 }
 
+data Replacement { file: List<u8>, found: OtherGoal? }
+
 // Returns what the file should hold once the job is saved, or none if it has another job.
-fn replacement(contents: [u8]?, job: Job) -> List<u8>? {
+fn replacement(contents: [u8]?, job: Job) -> Replacement? {
   // What's written can be resumed, and loses neither this run's progress nor the file's. A survey's
   // reader builds a Map, so it isn't known to return, and is only supposed to.
-  claim if result is some(file) and job is :chase(_) { checkpoint.decode(file) is not none }
-  claim if result is some(file) and checkpoint.decode(file) returns decoded {
+  claim if result?.file is some(file) and job is :chase(_) { checkpoint.decode(file) is not none }
+  claim if result?.file is some(file) and checkpoint.decode(file) returns decoded {
     decoded is some(kept) and has_progress_of(kept, job)
   }
 
-  claim if result is some(file)
+  claim if result?.file is some(file)
       and contents is some(earlier)
       and checkpoint.decode(earlier) is some(saved)
       and checkpoint.decode(file) returns decoded {
@@ -107,7 +119,7 @@ fn replacement(contents: [u8]?, job: Job) -> List<u8>? {
   }
 
   // Nor is it made up: it's this very job, or else what the file had, if that's further on.
-  claim if result is some(file) and checkpoint.decode(file) returns decoded {
+  claim if result?.file is some(file) and checkpoint.decode(file) returns decoded {
     decoded is some(kept)
       and (kept == job
         or (not has_progress_of(job, kept) and contents is some(earlier) and file == earlier))
@@ -120,11 +132,22 @@ fn replacement(contents: [u8]?, job: Job) -> List<u8>? {
       and not has_progress_of(job, saved)
   }
 
+  // No goal is dropped unnoticed, whether it's the file's or this job's.
+  claim if result is some(replaced)
+      and contents is some(earlier)
+      and checkpoint.decode(earlier) is some(saved) {
+    replaced.found?.goal == if saved.goal() == job.goal() { none } else { some(saved.goal()) }
+  }
+
+  var found: OtherGoal? = none
   if contents is some(file) and checkpoint.decode(file) is some(saved) {
     if not saved.is_same_as(job) { return none }
-    if saved.is_ahead_of(job) { return copy file }
+
+    is_kept = saved.is_ahead_of(job)
+    if saved.goal() != job.goal() { found = OtherGoal { goal: saved.goal(), is_kept } }
+    if is_kept { return Replacement { file: copy file, found } }
   }
 
   proof checkpoint.a_job_reads_back(job)
-  checkpoint.encode(job)
+  Replacement { file: checkpoint.encode(job), found }
 }

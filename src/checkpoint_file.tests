@@ -11,41 +11,47 @@ fn chase_of(start: Str, steps: Int) -> Job {
   :chase(chase)
 }
 
+fn save_job(path: Path, job: Job) -> ignorable OtherGoal? {
+  var other_goal: OtherGoal? = none
+  save(path, job, edit other_goal)
+  other_goal
+}
+
 test "a checkpoint never goes backward" {
-  save("saved", chase_of("196", 40))
-  save("saved", chase_of("196", 39))
+  save_job("saved", chase_of("196", 40))
+  save_job("saved", chase_of("196", 39))
   expect load("saved") == chase_of("196", 40)
 }
 
 test "a save doesn't replace a different chase" {
   create("saved", chase_of("879", 5))
-  expect save("saved", chase_of("196", 40)) fails error.Error { .. }
+  expect save_job("saved", chase_of("196", 40)) fails error.Error { .. }
   expect load("saved") == chase_of("879", 5)
 }
 
 test "a save repairs a file that was damaged during the run" {
   io.save("saved", "noise")
   job = each(chase_of("196", 40), survey_of(190, 200, 9, 30))
-  save("saved", job)
+  save_job("saved", job)
   expect load("saved") == job
 }
 
 test "a survey's checkpoint only goes forward, even within one number's chase" {
   steps = each(0..60)
   (earlier, later) = (survey_of(190, 200, 9, steps), survey_of(190, 200, 9, steps + 1))
-  for job in [earlier, later, earlier] { save("saved", job) }
+  for job in [earlier, later, earlier] { save_job("saved", job) }
   expect load("saved") == later
 }
 
 test "a survey with another end is the same survey, and whichever is further on is kept" {
   (behind, ahead) = (survey_of(196, 200, 9, 5), survey_of(196, each(196, 201), 9, each(6, 99)))
-  for job in [behind, ahead, behind] { save("saved", job) }
+  for job in [behind, ahead, behind] { save_job("saved", job) }
   expect load("saved") == ahead
 }
 
 test "a save records a new end, even with no new progress" {
   moved = survey_of(196, each(199, 201), 9, 5)
-  for job in [survey_of(196, 200, 9, 5), moved] { save("saved", job) }
+  for job in [survey_of(196, 200, 9, 5), moved] { save_job("saved", job) }
   expect load("saved") == moved
 }
 
@@ -54,6 +60,18 @@ test "a survey neither replaces another job, nor is replaced by one" {
   other = each(chase_of("196", 5), survey_of(195, 200, 9, 5), survey_of(196, 200, 10, 5))
   (saved, job) = each((survey, other), (other, survey))
   create("saved", saved)
-  expect save("saved", job) fails error.Error { .. }
+  expect save_job("saved", job) fails error.Error { .. }
   expect load("saved") == saved
+}
+
+test "a save tells of another goal in the file, even if it can't write" {
+  create("saved", chase_of("196", 40))
+  theirs = Goal.limits(Limits { steps: 40 })
+  expect save_job("saved", chase_of("196", 40)) is none
+  expect save_job("saved", chase_of("196", 39)) == OtherGoal { goal: theirs, is_kept: true }
+
+  Fs.free_bytes = 0
+  var other_goal: OtherGoal? = none
+  expect save("saved", chase_of("196", 41), edit other_goal) fails io.Error { reason: :full, .. }
+  expect other_goal == OtherGoal { goal: theirs, is_kept: false }
 }

@@ -1,8 +1,19 @@
 // A job is what a run works on and a checkpoint holds.
-import ./chase { Chase }
+import ./chase { Chase, Limits }
+import ./number { Number }
 import ./survey { Survey }
 
 pub type Job = chase(Chase) | survey(Survey)
+
+// Where a job is to stop. Runs that share a checkpoint may each have their own.
+pub type Goal = limits(Limits) | last(Number)
+
+pub fn Job.goal(self) -> Goal {
+  match self {
+    :chase(chase) => :limits(chase.limits)
+    :survey(survey) => :last(survey.plan.last)
+  }
+}
 
 pub fn Job.is_over(self) -> Bool {
   claim if self is :chase(chase) { result == chase.is_over() }

@@ -6,7 +6,7 @@ import sockets
 import system
 import unix
 import ./chase { Chase, Count, Limits, batch_steps, legs_join_up, must_stop }
-import ./checkpoint_file
+import ./checkpoint_file { OtherGoal }
 import ./job { Job }
 import ./number { Number }
 import ./pencil { written }
@@ -147,16 +147,33 @@ fn print_result(job: Job) {
 }
 
 // One run of a job, from where it was started or resumed.
-type Session { job: Job, checkpoint: Path?, save_every: Duration, display: progress.Display }
+type Session {
+  job: Job,
+  checkpoint: Path?,
+  save_every: Duration,
+  display: progress.Display,
+  other_goal: OtherGoal?,    // the last that a save has found
+  has_warned: Bool = false,  // of one of those
+}
 
 // Returns what to tell the user if it fails.
-fn Session.try_to_save(self) -> Text? {
+fn Session.try_to_save(edit self) -> Text? {
   path = try @checkpoint
-  checkpoint_file.save(path, @job, max_save_wait) catch e {
+  checkpoint_file.save(path, @job, edit @other_goal, max_save_wait) catch e {
     return "marathon: {report.unsaved(@job)} wasn't saved: {e}"
   }
 
   none
+}
+
+fn Session.warning_due(self) -> Text? {
+  if @has_warned { return none }
+  "marathon: warning: {report.rival_goal(try @other_goal?.goal, @job)}"
+}
+
+// A run gives this warning only once, so if nobody is reading, it stays due.
+fn Session.warn_of_other_goal(edit self) {
+  if @warning_due() is some(warning) { @has_warned = @display.warn(warning) }
 }
 
 // Advances the job until it's over, or until a signal comes, which is returned.
@@ -164,6 +181,7 @@ fn Session.keep_going(edit self, signals: sockets.SignalQueue) -> unix.SignalKin
   claim (old @job).leads_to(@job)
   claim (result is none) == @job.is_over()
 
+  @warn_of_other_goal()
   var last_saved = Clock.monotonic(), surveyor = Surveyor.new()
   loop {
     invariant (old @job).leads_to(@job)
@@ -187,6 +205,7 @@ fn Session.keep_going(edit self, signals: sockets.SignalQueue) -> unix.SignalKin
     if Clock.monotonic() - last_saved >= @save_every {
       // A failed save doesn't stop the run, since the next one may work.
       if @try_to_save() is some(failure) { @display.warn(failure) }
+      @warn_of_other_goal()
       last_saved = Clock.monotonic()
     }
 
@@ -194,9 +213,14 @@ fn Session.keep_going(edit self, signals: sockets.SignalQueue) -> unix.SignalKin
   }
 }
 
-// Returns the exit code.
-fn run_job(take job: Job, checkpoint: Path?, options: SessionOptions) -> u8 {
-  claim before checkpoint_file.save(_, saved, _) { job.leads_to(saved) }
+// Returns the exit code. `other_goal` is one that the run's first save found.
+fn run_job(
+  take job: Job,
+  checkpoint: Path?,
+  options: SessionOptions,
+  other_goal: OtherGoal? = none,
+) -> u8 {
+  claim before checkpoint_file.save(_, saved, _, _) { job.leads_to(saved) }
   claim before report.conclusion(last) { job.leads_to(last) }
   claim before print_result(printed) {
     any report.conclusion(last) returned _ { last.is_over() and identical(last, printed) }
@@ -206,12 +230,12 @@ fn run_job(take job: Job, checkpoint: Path?, options: SessionOptions) -> u8 {
   claim if succeeds and result == 0 {
     print_result returned _
       and if checkpoint is some(path) {
-        any checkpoint_file.save(to, saved, _) returned _ { to == path and saved.is_over() }
+        any checkpoint_file.save(to, saved, _, _) returned _ { to == path and saved.is_over() }
       }
   }
 
   display = progress.Display.new(job, options.quiet)
-  var session = Session { job, checkpoint, save_every: options.save_every, display }
+  var session = Session { job, checkpoint, save_every: options.save_every, display, other_goal }
 
   // Signals are queued until the last save is done, so that a second Ctrl-C can't spoil it.
   (signal, save_failure) = sockets.receive_signals([:int, :term, :hup], signals => {
@@ -226,6 +250,7 @@ fn run_job(take job: Job, checkpoint: Path?, options: SessionOptions) -> u8 {
   if signal is some(kind) { Signals.exit_with_signal(kind) }
 
   session.display.clear()
+  if session.warning_due() is some(warning) { io.print_error(warning) }
   if save_failure is some(failure) { io.print_error(failure) }
   io.print_error(report.conclusion(session.job))
   if signal is some(kind) { return kind.exit_code() }
@@ -235,14 +260,14 @@ fn run_job(take job: Job, checkpoint: Path?, options: SessionOptions) -> u8 {
 }
 
 fn start(typed: Text?, options: Start) -> u8 {
-  claim before run_job(job, _, _) {
+  claim before run_job(job, _, _, _) {
     job is :chase(first)
       and first.steps == 0
       and first.limits == (options.run.limits() else Limits { digits: 1_000_000 })
       and any starting_number returned number { first.start == number and first.number == number }
   }
 
-  claim before run_job(first, file, _) {
+  claim before run_job(first, file, _, _) {
     (file is none) == (options.checkpoint is none)
       and if file is some(path) { checkpoint_file.create(path, first) returned _ }
   }
@@ -259,7 +284,7 @@ fn range_end(typed: Str) -> Number {
 }
 
 fn start_survey(first: Str, last: Str, options: SurveyOptions) -> u8 {
-  claim before run_job(job, _, _) {
+  claim before run_job(job, _, _, _) {
     job is :survey(survey)
       and survey.is_right()
       and survey.finished() == 0
@@ -269,13 +294,13 @@ fn start_survey(first: Str, last: Str, options: SurveyOptions) -> u8 {
   }
 
   // Unless the user chose the limit, no number is called a candidate without taking a step.
-  claim before run_job(job, _, _) {
+  claim before run_job(job, _, _, _) {
     options.digits is not none
       or (job is :survey(survey)
         and not must_stop(survey.plan.limits(), 0, survey.plan.last.digits()))
   }
 
-  claim before run_job(job, file, _) {
+  claim before run_job(job, file, _, _) {
     (file is none) == (options.checkpoint is none)
       and if file is some(path) { checkpoint_file.create(path, job) returned _ }
   }
@@ -310,7 +335,7 @@ fn move_end(edit job: Job, last: Number) {
 }
 
 fn resume(checkpoint: Path, options: Resume) -> u8 {
-  claim before run_job(first, file, _) {
+  claim before run_job(first, file, _, _) {
     file == checkpoint and any checkpoint_file.load(from) returned saved {
       from == checkpoint and match saved {
         :chase(chase) =>
@@ -325,14 +350,14 @@ fn resume(checkpoint: Path, options: Resume) -> u8 {
     }
   }
 
-  claim before run_job(first, _, _) {
-    any checkpoint_file.save(to, saved, _) returned _ {
+  claim before run_job(first, _, _, _) {
+    any checkpoint_file.save(to, saved, _, _) returned _ {
       to == checkpoint and identical(saved, first)
     }
   }
 
   // No work is begun until the file has really been written.
-  claim before run_job(first, _, _) {
+  claim before run_job(first, _, _, _) {
     first.is_over()
       or checkpoint_file.save(path: checkpoint) returned true
       or checkpoint_file.rewrite(checkpoint) returned _
@@ -340,6 +365,7 @@ fn resume(checkpoint: Path, options: Resume) -> u8 {
 
   new_end = options.new_end()
   var job = checkpoint_file.load(checkpoint)
+  loaded_goal = job.goal()
   if options.run.limits() is some(limits) {
     match edit job {
       :chase(chase) => chase.limits = limits
@@ -350,9 +376,13 @@ fn resume(checkpoint: Path, options: Resume) -> u8 {
   if new_end is some(last) { move_end(edit job, last) }
 
   // This records any new limits or end, and finds out before the work whether it can be saved.
-  is_written = checkpoint_file.save(checkpoint, job)
+  var other_goal: OtherGoal? = none
+  is_written = checkpoint_file.save(checkpoint, job, edit other_goal)
   if not is_written and not job.is_over() { checkpoint_file.rewrite(checkpoint) }
-  run_job(job, checkpoint, options.run.session)
+
+  // To replace the goal that was loaded is just what the user asked for.
+  if other_goal == OtherGoal { goal: loaded_goal, is_kept: false } { other_goal = none }
+  run_job(job, checkpoint, options.run.session, other_goal)
 }
 
 fn show(checkpoint: Path) -> u8 {

@@ -837,3 +837,57 @@ test "whenever two runs overlap, a new end or limit is either kept or warned of"
     expect is_kept or told.size > 0
   })
 }
+
+test "a run warns once of another goal, even if it's quiet, and ends as it would have"
+    with scenarios {
+  (command, rival, theirs, ours) = each(
+    (long_survey, "survey 190 190 -d 8000", "LAST 190", "LAST 200"),
+    (long_survey, "survey 190 300 -d 8000", "LAST 300", "LAST 200"),
+    (long_chase, "start 196 -s 5", "--steps 5", "--digits 5000"),
+    (long_chase, "start 196 -s 13000 -d 9000", "--steps 13000 --digits 9000", "--digits 5000"),
+  )
+  with_tool(() => {
+    _ = run_command("{rival} -c other")
+    process = start_long_chase("{command} --quiet")
+    write_file("saved", read_file_bytes("other") else panic("nothing was saved"))
+    expect process.wait_for_exit(1m) == 0
+
+    alone = run_command(command)
+    expect process.stdout() == alone.stdout
+    expect process.stderr()
+      == "marathon: warning: another run saved the checkpoint with {theirs}, "
+        + "but this run has {ours}. The file keeps what the run that's furthest on has.\n{alone.stderr}"
+  })
+}
+
+test "a run whose only later save is its last still warns, even if it's interrupted"
+    with scenarios {
+  is_interrupted = each(false, true)
+  with_tool(() => {
+    set_disk_fault(:slow(1s))  // So the first save's file is there from 1s, and it's done at 2s.
+    process = start_command("start 196 -s 10 -c saved")
+    scenarios.wait(1.5s)
+    write_file("saved", checkpoint.encode(chase_after(196, 5, 50)))
+    scenarios.wait(1s)
+    if is_interrupted { process.signal(:int) }
+    expect process.wait_for_exit(1m) == if is_interrupted { 130 } else { 0 }
+    expect warnings(process).size == 1
+  })
+}
+
+test "a first save warns, unless it just replaces the goal that was loaded" with scenarios {
+  // The run loads step 5 of 50, and the file has changed by the time that its turn comes.
+  (steps, limit, warns) = each((5, 50, false), (4, 50, false), (6, 50, true), (5, 60, true))
+  with_tool(() => {
+    write_file("saved", checkpoint.encode(chase_after(196, 5, 50)))
+    set_disk_fault(:slow(1s))
+    holder = start_command("resume saved")
+    scenarios.wait(500ms)
+    holder.signal(:stop)
+    process = start_command("resume saved -s 70")
+    scenarios.wait(2s)
+    holder.signal(:kill)
+    write_file("saved", checkpoint.encode(chase_after(196, steps, limit)))
+    expect process.wait_for_exit(1m) == 0 and warnings(process).size == Int(warns)
+  })
+}

@@ -101,13 +101,15 @@ pub fn Display.new(job: Job, is_quiet: Bool) -> Display {
 }
 
 // Text that can't be written, or that nobody is reading, is no reason to stop, so it's dropped.
-fn Display.write(self, text: Str) {
+// Returns whether it was written.
+fn Display.write(self, text: Str) -> ignorable Bool {
   if @stream is some(stream) {
-    if tasks.limit_waits(max_write_wait, () => Net.write(stream, text)) is not :closed { return }
+    outcome = tasks.limit_waits(max_write_wait, () => Net.write(stream, text))
+    if outcome is not :closed { return outcome is :sent }
   }
 
   // The stream also closes if a write times out partway, and later warnings mustn't all be lost.
-  _ = Stderr.write(text)
+  Stderr.write(text) is :done
 }
 
 // Shows a job that isn't over, if it's time to.
@@ -123,9 +125,11 @@ pub fn Display.update(edit self, job: Job) {
   @write(if @is_on_screen { "\r\x1b[K\x1b[?7l{line}\x1b[?7h" } else { "{line}\n" })
 }
 
-pub fn Display.warn(edit self, message: Str) {
-  @write(if @is_on_screen { "\r\x1b[K{message}\n" } else { "{message}\n" })
+// Returns whether it was written.
+pub fn Display.warn(edit self, message: Str) -> ignorable Bool {
+  text = if @is_on_screen { "\r\x1b[K{message}\n" } else { "{message}\n" }
   @is_on_screen = false
+  @write(text)
 }
 
 // Makes room for the closing messages, and waits for a reader as they do.

@@ -1,6 +1,6 @@
 // The words that the program shows to its user.
 import ./chase { Chase }
-import ./job { Job }
+import ./job { Goal, Job }
 import ./number { Number }
 import ./survey { BadEnd, Survey }
 
@@ -62,6 +62,25 @@ pub fn unsaved(job: Job) -> Text {
     :chase(chase) => "step {chase.steps}"
     :survey(_) => "the survey"
   }
+}
+
+// Gives a goal in the command line's words.
+fn goal_text(goal: Goal) -> Text {
+  match goal {
+    :last(last) => "LAST {abbreviated(last, 1000)}"
+    :limits(limits) => match (limits.steps < Int.max_value(), limits.digits < Int.max_value()) {
+      (true, true) => "--steps {limits.steps} --digits {limits.digits}"
+      (true, false) => "--steps {limits.steps}"
+      (false, true) => "--digits {limits.digits}"
+      (false, false) => "no limit"
+    }
+  }
+}
+
+// Says that the checkpoint had a goal that isn't this job's.
+pub fn rival_goal(found: Goal, job: Job) -> Text {
+  "another run saved the checkpoint with {goal_text(found)}, but this run has "
+    + "{goal_text(job.goal())}. The file keeps what the run that's furthest on has."
 }
 
 // Says why a survey's end wasn't moved.

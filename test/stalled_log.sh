@@ -50,3 +50,16 @@ expect_new_save warning
 
 mv warning away  # So does the last one.
 expect_end_by_signal
+
+# The warning about another run's limits comes only once, so it's kept until somebody reads.
+start_in rival --quiet
+for _ in 1 2; do
+  expect_new_save rival
+  "$PROGRAM" start 196 --steps 7 --checkpoint other > /dev/null 2>&1
+  mv other rival/saved
+done
+expect_new_save rival
+timeout 3 cat log > drained || :
+expect_end_by_signal
+timeout 1 cat log >> drained || :
+[ "$(grep -ac 'with --steps 7, but this run has --digits 9000000' drained)" = 1 ]
