@@ -1,10 +1,7 @@
 # Notes
 
 ## Open questions
-- Should `--last` be able to leave out numbers that a survey has already finished? For now that's a
-  bad command line, so a finished survey's end can't be lowered. Saving the shorter survey would lose
-  progress (rule 9). And a checkpoint only counts each thread's members (rule 10), so the shorter
-  report can't be right (rule 7) without doing finished work again. `survey FIRST NUMBER` gives it.
+None.
 
 ## Rules that must always hold
 1. Every step gives the number that I'd get with pencil and paper, digit for digit, at any length.
@@ -26,6 +23,7 @@
     limit, it's about that of chasing each seed once, plus surveying the range at the default limit.
 14. A run that has work to do, and can't write its checkpoint when it begins, stops before its first
     step.
+15. `--last` can't leave out numbers that a survey has finished. That's a bad command line.
 
 ## Other rules
 A *run* is of a chase or of a survey.
