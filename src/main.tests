@@ -856,7 +856,8 @@ test "a run warns once of another goal, even if it's quiet, and ends as it would
     expect process.stdout() == alone.stdout
     expect process.stderr()
       == "marathon: warning: another run saved the checkpoint with {theirs}, "
-        + "but this run has {ours}. The file keeps what the run that's furthest on has.\n{alone.stderr}"
+        + "but this run has {ours}. The file keeps what the run that's furthest on has.\n"
+        + alone.stderr
   })
 }
 

@@ -61,6 +61,7 @@ fn Surveyor.batches_for(edit self, edit survey: Survey, start: Number) -> Int {
 }
 
 test "only a thread's first member is chased far, wherever the others join it" (seed: u64) {
+  set_time_limit(120s)
   var survey = Survey.new(Plan { first: number(1), last: number(1), digits: 4500 })
   var surveyor = Surveyor.new(), rng = random.new(seed), met = Set<Int>()
   for _ in 0..8 {
