@@ -114,11 +114,10 @@ pub proof fn a_resumed_chase_ends_the_same(
     resumed == unbroken
   }
 
-  // The two legs are one chase, and a chase has only one end.
   a_job_reads_back(:chase(saved))
   if saved.leads_to(resumed) {
-    legs_join_up(chase, saved, resumed)
-    a_chase_has_one_end(chase, resumed, unbroken)
+    legs_join_up(chase, saved, resumed)            // The two legs are one chase,
+    a_chase_has_one_end(chase, resumed, unbroken)  // and a chase has only one end.
   }
 }
 

@@ -122,13 +122,7 @@ pub fn Findings.add_member(edit self, member: Member, judged: Judged) {
 
   spec all = judged + [verdict_of(member.ended)]
   spec is_given = before.sum_up(judged) and before.has_thread_of(member)
-  prove all[..all.size - 1] == judged
   prove if is_given { are_threads(@threads, all) } by { verdicts.each_thread_has_one_seed(judged) }
-  prove if is_given { is_index(@thread_by_end, all) } by {
-    prove every end: Number { is_thread_of(@thread_by_end.get(end), end, all) } by {
-      digits_decide_the_number(end, member.ended.number)
-    }
-  }
 }
 
 pub fn Findings.report(self) -> Text {

@@ -229,7 +229,7 @@ proof fn low_digits_compare(a: [Digit], b: [Digit], place: Int, count: Int) {
   if count > place + 1 {
     low_digits_compare(a, b, place, count - 1)
   } else {
-    low_digits_are_small(a, place)
+    low_digits_are_small(a, place)  // The digits below `place` are worth less than one there.
     low_digits_are_small(b, place)  // So they can't make up for the difference at `place`.
   }
 }

@@ -14,9 +14,7 @@ const max_remembered_digits = 1 << 25
 // A number, and the steps that it took to get there.
 pub data Stop { steps: Count, number: Number }
 
-pub spec fn Stop.of(self, chase: Chase) -> Chase {
-  Chase { ..chase, steps: @steps, number: @number }
-}
+spec fn Stop.of(self, chase: Chase) -> Chase { Chase { ..chase, steps: @steps, number: @number } }
 
 // Any chase that gets to `junction` goes on to `end`, with no palindrome or limit on the way.
 pub spec fn is_shortcut(junction: Number, end: Stop, digits: Int) -> Bool {
@@ -53,7 +51,6 @@ pub fn Runner.advance(edit self, step_budget: Int, cores: Int = 1) {
   claim if (old self).is_right() { @is_right() }
 
   @chase.advance(step_budget, cores)
-  proof chase.a_chase_stays_right(old @chase, @chase)
   proof if @junction is some(junction) { legs_join_up(junction.of(old @chase), old @chase, @chase) }
 }
 
@@ -64,7 +61,6 @@ pub fn Runner.finish(edit self, shortcuts: Shortcuts) {
   claim if (old self).is_right() { @is_right() }
 
   go_to_junction(edit @chase)
-  proof chase.a_chase_stays_right(old @chase, @chase)
   if @chase.ending() is not none { return }
 
   spec paused = @chase

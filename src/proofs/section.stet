@@ -277,10 +277,6 @@ proof fn a_step_is_decimal(before: [Pair], after: [Pair], grows: Bool, carried: 
 
   prove every at in 0..after.size {
     word.is_decimal(after[at].low) and word.is_decimal(after[at].high)
-  } by {
-    prove every k in 0..16 { digit(after[at].high, k) <= 9 } by {
-      column_after_step(before, after, grows, carried, at, 15 - k)
-    }
   }
 }
 
