@@ -60,8 +60,9 @@ fn Surveyor.batches_for(edit self, edit survey: Survey, start: Number) -> Int {
   batches
 }
 
-test "only a thread's first member is chased far, wherever the others join it" (seed: u64) {
+test "only a thread's first member is chased far, wherever the others join it" {
   set_time_limit(120s)
+  seed = u64(each(0..16))
   var survey = Survey.new(Plan { first: number(1), last: number(1), digits: 4500 })
   var surveyor = Surveyor.new(), rng = random.new(seed), met = Set<Int>()
   for _ in 0..8 {
