@@ -32,6 +32,10 @@ test "a chase prints its last number, and says why it ended" with scenarios {
     }
 
     expect run_command("start 00196 -s 0").stdout == "196\n"
+    expect run_command("start 0121") == CommandResult {
+      stdout: "242\n",
+      stderr: "121 reaches a palindrome of 3 digits after 1 step.\n",
+    }
   })
 }
 
@@ -111,6 +115,25 @@ test "a resumed chase keeps its limits until it's given new ones" with scenarios
   })
 }
 
+test "a new step limit lifts the digit limit, and a lower one winds nothing back" with scenarios {
+  var expected = "196"
+  for _ in 0..5200 { expected = schoolbook.reverse_and_add(expected) }
+  expect expected.starts_with("735709176489244") and expected.ends_with("333093680917526")
+
+  with_tool(() => {
+    first = run_command("start 196 --digits 5 --steps 9 --checkpoint saved")
+    expect first.exit_code == 0 and first.stdout == "13783\n"
+    expect first.stderr.contains("digit limit")
+    for steps in [5200, 3] {
+      expect run_command("resume saved --steps {steps}") == CommandResult {
+        stdout: "{expected}\n",
+        stderr: "Reached the step limit. "
+          + "196 has 2,172 digits after 5,200 steps, and no palindrome yet.\n",
+      }
+    }
+  })
+}
+
 test "show says where a chase stands" with scenarios {
   with_tool(() => {
     _ = run_command("start 196 -c saved --steps 3")
@@ -134,6 +157,13 @@ test "a damaged checkpoint is refused and left alone" with scenarios {
 
     expect read_file_bytes("saved") == file
     expect run_command("resume missing") == refusal("\"missing\": no such file or folder")
+  })
+}
+
+test "a checkpoint with nothing but its heading is refused" with scenarios {
+  with_tool(() => {
+    write_file("cut", "reverse-and-add checkpoint\n")
+    expect run_command("show cut") == refusal("\"cut\" is damaged, or isn't a checkpoint")
   })
 }
 
@@ -791,6 +821,47 @@ test "a deep survey reports what an ordinary one does" with scenarios {
       surveyed 211 palindromes 208 candidates 3 threads 1
 
       """
+  })
+}
+
+test "a deep survey finds a palindrome beyond its number's landmark" with scenarios {
+  head = "100020682738899999909575{"0".repeat(151)}10002068273889999990957"
+  half = "880226615529888473330265269768646444333433887733883465996765424854"
+    + "458424567699564388337788334333444646867962562033374888925516622088"
+  with_tool(() => {
+    result = run_command("survey {head}48 {head}52 --digits 400")
+    expect result.exit_code == 0 and result.stdout == """
+      record {head}50 293 {half}{"0".repeat(43)}{half}
+      seed {head}48 1
+      seed {head}49 1
+      seed {head}51 1
+      seed {head}52 1
+      surveyed 5 palindromes 1 candidates 4 threads 4
+
+      """
+  })
+}
+
+test "a deep survey can cross a power of ten, and its end can't then move back" with scenarios {
+  with_tool(() => {
+    result = run_command("survey 9990 10600 --digits 250 --checkpoint saved")
+    expect result.exit_code == 0 and result.stdout == """
+      record 9990 15 8939779398
+      record 9996 20 16668488486661
+      record 10548 30 17858768886785871
+      seed 9999 1
+      seed 10538 1
+      seed 10553 1
+      seed 10563 1
+      seed 10577 1
+      seed 10583 1
+      seed 10585 1
+      surveyed 611 palindromes 604 candidates 7 threads 7
+
+      """
+
+    refused = run_command("resume saved --last 10599")
+    expect refused.exit_code == 2 and refused.stdout == "" and refused.stderr.contains("finished")
   })
 }
 
