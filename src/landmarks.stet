@@ -1,11 +1,11 @@
-// A deep survey chases each thread only once. Its chases all pause at a *landmark*, which is a
-// second junction, so far out that a thread's members have joined by then. One that gets to a known
-// thread's landmark is counted there, and its last number is never needed.
+// A deep survey chases each thread only once. Its chases all pause at a *landmark*, which is their
+// first number of a length so great that a thread's members have joined by then. One that gets to a
+// known thread's landmark is counted there, and its last number is never needed.
 import ./chase { Chase, Count }
 import ./findings { Findings, Member }
 import ./number { Number }
 import ./pencil { is_palindrome }
-import ./shortcuts { Runner, Stop, is_shortcut }
+import ./runner { Runner, Stop, is_shortcut }
 
 const landmark_spacing = 100
 
@@ -59,7 +59,7 @@ pub fn Landmarks.learn(edit self, runner: Runner, findings: Findings) {
     }
   }
 
-  landmark = runner.junction else return
+  :past_landmark(landmark) = runner.stage else return
   chase = runner.chase
   if chase.ending() != :digit_limit { return }
 

@@ -10,8 +10,8 @@ test "there's one landmark for each thread, and none for a member or a palindrom
     // With landmarks this near, some chases find a palindrome beyond theirs.
     var runner = Runner.new(Chase.new(current.start, Limits { digits: 10 }))
     runner.advance(Int.max_value())
-    runner.deepen(40)
-    runner.mark_junction()
+    runner.wait_at_landmark(40)
+    runner.pass_landmark()
     member = landmarks.member_at(runner.chase)
     runner.advance(Int.max_value())
     if member is some(known) {

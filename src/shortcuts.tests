@@ -1,10 +1,12 @@
+import ./chase { Chase }
+
 fn new_chase(start: Int, digits: Int) -> Chase {
   Chase.new(Number.parse("{start}") else panic("not a number"), Limits { digits })
 }
 
 fn Shortcuts.learn_from(edit self, start: Int) {
   var runner = Runner.new(new_chase(start, @digits))
-  runner.finish(self)
+  @guide(edit runner)
   @learn(runner)
 }
 
@@ -17,8 +19,8 @@ test "a chase that joins another skips to its own end and step count" {
   var alone = new_chase(later, shortcuts.digits)
   var runner = Runner.new(alone)
   alone.advance(Int.max_value())
-  runner.finish(shortcuts)
-  expect runner.chase == alone and runner.junction is none
+  shortcuts.guide(edit runner)
+  expect runner.chase == alone and runner.stage is :setting_out
 }
 
 test "only so many shortcuts are kept" {

@@ -5,7 +5,8 @@ import ./chase { Chase, Count, Limits, batch_steps }
 import ./landmarks { Landmarks, landmark_length }
 import ./number { Number }
 import ./pencil { counted_on }
-import ./shortcuts { Runner, Shortcuts }
+import ./runner { Runner }
+import ./shortcuts { Shortcuts }
 import ./survey { Plan, Survey }
 
 // This takes a short number to about 4,000 digits.
@@ -52,15 +53,14 @@ pub fn Surveyor.advance(edit self, edit survey: Survey, cores: Int) {
 
   current = survey.current else return
   if edit @scouted.last() is some(runner) {
-    if runner.junction is none {
-      scout_new_threads(edit @scouted, @landmarks, cores)
-    } else {
-      runner.advance(batch_steps(current.number), cores)
+    match runner.stage {
+      :at_landmark => scout_new_threads(edit @scouted, @landmarks, cores)
+      :past_landmark(_) => runner.advance(batch_steps(current.number), cores)
+      :setting_out | :past_junction(_) => panic("a scouted runner has come to its landmark")
     }
   } else if current.steps > 0 {
     // A resumed chase may be too long by now to take a scout's steps in one batch.
-    var runner = Runner.new(current)
-    runner.mark_junction()
+    var runner = Runner.resumed(current)
     runner.advance(batch_steps(current.number), cores)
     @scouted = [runner]
   } else {
@@ -141,10 +141,10 @@ fn scout(survey: Survey, edit shortcuts: Shortcuts, cores: Int) -> List<Runner> 
 
   (_, size) = scouting_party(current.start, digits, cores)
   var runners = line_up(survey, size, digits)
-  runners.parallel_each((_, edit runner) => runner.finish(shortcuts))
+  runners.parallel_each((_, edit runner) => shortcuts.guide(edit runner))
   for edit runner in runners {
     shortcuts.learn(runner)
-    runner.deepen(survey.plan.digits)
+    runner.wait_at_landmark(survey.plan.digits)
   }
 
   runners
@@ -163,11 +163,11 @@ fn scout_new_threads(edit runners: [Runner], landmarks: Landmarks, cores: Int) {
     from -= 1
     chase = runners[from].chase
     if chase.ending() is none and landmarks.member_at(chase) is none and chosen.add(chase.number) {
-      runners[from].mark_junction()
+      if runners[from].stage is :at_landmark { runners[from].pass_landmark() }
     }
   }
 
   runners[from..].parallel_each((_, edit runner) => {
-    if runner.junction is not none { runner.advance(steps) }
+    if runner.stage is :past_landmark(_) { runner.advance(steps) }
   })
 }

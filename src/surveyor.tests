@@ -47,6 +47,18 @@ test "a resumed chase goes on from its saved step, by an ordinary batch" {
   expect survey.position() == (0, saved.steps + batch_steps(saved.number))
 }
 
+test "a runner that has passed its landmark keeps it when others are chosen" {
+  survey = Survey.new(Plan { first: number(879), last: number(887), digits: 100_000 })
+  var shortcuts = Shortcuts.new(0)
+  var runners = scout(survey, edit shortcuts, 4)
+  scout_new_threads(edit runners[..1], Landmarks.new(), 4)
+  stage = runners[0].stage
+  expect stage is :past_landmark(_)
+
+  scout_new_threads(edit runners, Landmarks.new(), 4)
+  expect runners[0].stage == stage and runners.last()?.stage is some(:past_landmark(_))
+}
+
 // Surveys this number next, as if the range skipped to it, and returns how many batches that took.
 fn Surveyor.batches_for(edit self, edit survey: Survey, start: Number) -> Int {
   survey.plan.last = start
