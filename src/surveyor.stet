@@ -9,8 +9,12 @@ import ./runner { Runner }
 import ./shortcuts { Shortcuts }
 import ./survey { Plan, Survey }
 
-// This takes a short number to about 4,000 digits.
-const max_scout_steps = 10_000
+// A digit takes 2.4 steps on average, so this many is nearly always enough.
+const ample_steps_per_digit = 4
+
+// A new thread is scouted with ample steps for this many digits at most, which take a short number
+// to about 4,000. The rest of its chase waits for its turn.
+const max_new_thread_gain = 2500
 
 const max_batch_size = 4096
 
@@ -64,7 +68,7 @@ pub fn Surveyor.advance(edit self, edit survey: Survey, cores: Int) {
     runner.advance(batch_steps(current.number), cores)
     @scouted = [runner]
   } else {
-    @scouted = scout(survey, edit @shortcuts, cores)
+    @scouted = scout_to_landmarks(survey, edit @shortcuts, cores)
   }
 
   prove if (old self).is_on_course(survey) { are_coming(@scouted, survey.plan, survey.finished()) }
@@ -122,24 +126,25 @@ fn line_up(survey: Survey, size: Int, digits: Count) -> List<Runner> {
   runners
 }
 
-// Returns how many steps a scout is allowed toward this limit, and how many scouts make a batch.
-fn scouting_party(from: Number, digits: Count, cores: Int) -> (Int, Int) {
-  // A digit takes 2.4 steps on average, and a step's overhead is worth 16 words.
-  digits_to_gain = (digits - from.digit_count()).clamp(4, max_scout_steps / 4)
-  steps = 4 * digits_to_gain
-  words_per_chase = steps * (16 + from.words.size + digits_to_gain / 32)
-  (steps, min(cores * words_per_batch.ceil_div(words_per_chase), max_batch_size))
+// Returns how many digits a number lacks of this length. Even a short way is allowed a few steps.
+fn gain_to(length: Count, from: Number) -> Int { max(length - from.digit_count(), 4) }
+
+// Returns how many runners make a batch, if each is to add `gain` digits to a number like this.
+fn batch_size(from: Number, gain: Int, cores: Int) -> Int {
+  // A step's overhead is worth 16 words.
+  words_per_runner = ample_steps_per_digit * gain * (16 + from.words.size + gain / 32)
+  min(cores * words_per_batch.ceil_div(words_per_runner), max_batch_size)
 }
 
 // Takes the coming numbers as far as their landmarks.
-fn scout(survey: Survey, edit shortcuts: Shortcuts, cores: Int) -> List<Runner> {
+fn scout_to_landmarks(survey: Survey, edit shortcuts: Shortcuts, cores: Int) -> List<Runner> {
   claim if survey.is_right() { are_coming(result, survey.plan, survey.finished()) }
 
   current = survey.current else return []
   digits = min(landmark_length(current.start), survey.plan.digits)
   if shortcuts.digits != digits { shortcuts = Shortcuts.new(digits) }
 
-  (_, size) = scouting_party(current.start, digits, cores)
+  size = batch_size(current.start, gain_to(digits, current.start), cores)
   var runners = line_up(survey, size, digits)
   runners.parallel_each((_, edit runner) => shortcuts.guide(edit runner))
   for edit runner in runners {
@@ -157,17 +162,19 @@ fn scout_new_threads(edit runners: [Runner], landmarks: Landmarks, cores: Int) {
   }
 
   next = runners[runners.size - 1].chase
-  (steps, size) = scouting_party(next.number, next.limits.digits, cores)
+  gain = min(gain_to(next.limits.digits, next.number), max_new_thread_gain)
+  size = batch_size(next.number, gain, cores)
   var chosen = Set<Number>(), from = runners.size
   while from > 0 and chosen.size < size {
     from -= 1
     chase = runners[from].chase
     if chase.ending() is none and landmarks.member_at(chase) is none and chosen.add(chase.number) {
+      // An earlier batch may have chosen it already.
       if runners[from].stage is :at_landmark { runners[from].pass_landmark() }
     }
   }
 
   runners[from..].parallel_each((_, edit runner) => {
-    if runner.stage is :past_landmark(_) { runner.advance(steps) }
+    if runner.stage is :past_landmark(_) { runner.advance(ample_steps_per_digit * gain) }
   })
 }

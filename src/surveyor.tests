@@ -50,7 +50,7 @@ test "a resumed chase goes on from its saved step, by an ordinary batch" {
 test "a runner that has passed its landmark keeps it when others are chosen" {
   survey = Survey.new(Plan { first: number(879), last: number(887), digits: 100_000 })
   var shortcuts = Shortcuts.new(0)
-  var runners = scout(survey, edit shortcuts, 4)
+  var runners = scout_to_landmarks(survey, edit shortcuts, 4)
   scout_new_threads(edit runners[..1], Landmarks.new(), 4)
   stage = runners[0].stage
   expect stage is :past_landmark(_)
