@@ -5,16 +5,35 @@ import io
 import ./checkpoint
 import ./job { Goal, Job }
 
-// Never overwrites, so repeating a command can't wipe out the progress that it made.
-pub fn create(path: Path, job: Job) {
+// Another run may be suspended in the middle of a save, and signals are held while this one waits.
+const max_save_wait = 5s
+
+// A run's hold on its checkpoint, which it gets by making its first save.
+pub type CheckpointFile { pub readonly path: Path, other_goal: OtherGoal = :unseen }
+
+// A save may find a goal in the file that isn't its own job's. The user is told of that only once.
+type OtherGoal = unseen | untold(Goal) | told
+
+// Returns the latest other goal that a save has found, unless the user has been told of one.
+pub fn CheckpointFile.untold_goal(self) -> Goal? {
+  if @other_goal is :untold(goal) { goal } else { none }
+}
+
+pub fn CheckpointFile.mark_told(edit self) { @other_goal = :told }
+
+// Makes a new job's first save. It never overwrites, so repeating a command can't wipe out the
+// progress that it made.
+pub fn create(path: Path, job: Job) -> CheckpointFile {
   claim never uses files except [io.save_new]
   claim before io.save_new(to, file, _) { to == path and checkpoint.decode(file) == job }
-  claim if succeeds { io.save_new returned _ }
+  claim if succeeds { io.save_new returned _ and result.path == path }
 
   proof checkpoint.a_job_reads_back(job)
   io.save_new(path, checkpoint.encode(job)) catch io.Error { reason: :exists, .. } {
     fail error.other("{path} already exists, so resume it or choose another name")
   }
+
+  CheckpointFile { path }
 }
 
 pub fn load(path: Path) -> Job {
@@ -25,37 +44,73 @@ pub fn load(path: Path) -> Job {
   checkpoint.decode(io.read(path)) else fail error.other("{path} is damaged, or isn't a checkpoint")
 }
 
-// A save found this goal in the file, and not its own job's.
-pub data OtherGoal { goal: Goal, is_kept: Bool }
+// Makes a resumed job's first save. That records any goal that it has in place of `loaded_goal`,
+// and finds out before the work whether it can be saved.
+pub fn reopen(path: Path, job: Job, loaded_goal: Goal) -> CheckpointFile {
+  claim never uses files except [save_resumed, rewrite]
+  claim if succeeds { result.path == path }
 
-// Another run may have written the file since this one read it, so look before replacing it.
-// Runs take turns, and this fails if its turn hasn't come within `wait`.
-// Returns whether it wrote the file, which it doesn't if that would change nothing. If it finds
-// another goal there, it sets `other_goal`, even if it goes on to fail.
-pub fn save(
-  path: Path,
-  job: Job,
-  edit other_goal: OtherGoal?,
-  wait: Duration = forever,
-) -> ignorable Bool {
+  // No work is begun until the file has really been written.
+  claim if succeeds {
+    any save_resumed(to, saved, _) returned first {
+      to == path
+        and identical(saved, job)
+        and (first.is_written or job.is_over() or rewrite(path) returned _)
+    }
+  }
+
+  first = save_resumed(path, job, loaded_goal)
+  if not first.is_written and not job.is_over() { rewrite(path) }
+  CheckpointFile { path, other_goal: first.other_goal }
+}
+
+// The file isn't written if that would change nothing.
+data FirstSave { is_written: Bool = false, other_goal: OtherGoal = :unseen }
+
+// Waits for its turn as long as it takes, since signals aren't held yet.
+fn save_resumed(path: Path, job: Job, loaded_goal: Goal) -> FirstSave {
   claim never uses files except [io.update]
   claim if succeeds { io.update(path: path) returned _ }
 
-  var is_changed = false
-  io.update(path, wait: wait, contents => {
+  var first = FirstSave {}
+  io.update(path, contents => {
     claim if succeeds { replacement(contents, job)?.file == result }
 
-    Replacement { file, found } = replacement(contents, job) else fail clash(path, contents, job)
-    if found is not none { other_goal = found }
-    is_changed = contents != file[..]
+    Replacement { file, other_goal } =
+      replacement(contents, job) else fail clash(path, contents, job)
+    first.is_written = contents != file[..]
+    if other_goal is some(goal) {
+      // To replace the goal that was loaded is just what the user asked for.
+      is_asked_for = first.is_written and goal == loaded_goal
+      first.other_goal = if is_asked_for { :unseen } else { :untold(goal) }
+    }
+
     file
   })
 
-  is_changed
+  first
+}
+
+// Makes a later save. Another run may have written the file meanwhile, so this takes its turn and
+// looks before replacing it. Any other goal that it finds is noted, even if it then can't write.
+pub fn CheckpointFile.save(edit self, job: Job) {
+  claim never uses files except [io.update]
+  claim @path == old @path
+  claim if succeeds { io.update(path: old @path) returned _ }
+
+  path = @path
+  io.update(path, wait: max_save_wait, contents => {
+    claim if succeeds { replacement(contents, job)?.file == result }
+
+    Replacement { file, other_goal } =
+      replacement(contents, job) else fail clash(path, contents, job)
+    if other_goal is some(goal) and @other_goal is not :told { @other_goal = :untold(goal) }
+    file
+  })
 }
 
 // Writes the file again just as it is, to find out whether it can be written.
-pub fn rewrite(path: Path) {
+fn rewrite(path: Path) {
   claim never uses files except [files.read, file_changes.Snapshot.replace_if_unchanged]
   claim before file_changes.Snapshot.replace_if_unchanged(seen, to, file, _) {
     to == path and seen.bytes is some(contents) and contents == file
@@ -100,7 +155,7 @@ spec fn has_progress_of(kept: Job, job: Job) -> Bool {
   }
 }
 
-data Replacement { file: List<u8>, found: OtherGoal? }
+data Replacement { file: List<u8>, other_goal: Goal? }
 
 // Returns what the file should hold once the job is saved, or none if it has another job.
 fn replacement(contents: [u8]?, job: Job) -> Replacement? {
@@ -136,18 +191,16 @@ fn replacement(contents: [u8]?, job: Job) -> Replacement? {
   claim if result is some(replaced)
       and contents is some(earlier)
       and checkpoint.decode(earlier) is some(saved) {
-    replaced.found?.goal == if saved.goal() == job.goal() { none } else { some(saved.goal()) }
+    replaced.other_goal == if saved.goal() == job.goal() { none } else { some(saved.goal()) }
   }
 
-  var found: OtherGoal? = none
+  var other_goal: Goal? = none
   if contents is some(file) and checkpoint.decode(file) is some(saved) {
     if not saved.is_same_as(job) { return none }
-
-    is_kept = saved.is_ahead_of(job)
-    if saved.goal() != job.goal() { found = OtherGoal { goal: saved.goal(), is_kept } }
-    if is_kept { return Replacement { file: copy file, found } }
+    if saved.goal() != job.goal() { other_goal = saved.goal() }
+    if saved.is_ahead_of(job) { return Replacement { file: copy file, other_goal } }
   }
 
   proof checkpoint.a_job_reads_back(job)
-  Replacement { file: checkpoint.encode(job), found }
+  Replacement { file: checkpoint.encode(job), other_goal }
 }

@@ -11,10 +11,11 @@ fn chase_of(start: Str, steps: Int) -> Job {
   :chase(chase)
 }
 
-fn save_job(path: Path, job: Job) -> ignorable OtherGoal? {
-  var other_goal: OtherGoal? = none
-  save(path, job, edit other_goal)
-  other_goal
+// Saves the job as a run that's under way would, and returns any other goal that it finds.
+fn save_job(path: Path, job: Job) -> ignorable Goal? {
+  var file = CheckpointFile { path }
+  file.save(job)
+  file.untold_goal()
 }
 
 test "a checkpoint never goes backward" {
@@ -24,7 +25,7 @@ test "a checkpoint never goes backward" {
 }
 
 test "a save doesn't replace a different chase" {
-  create("saved", chase_of("879", 5))
+  _ = create("saved", chase_of("879", 5))
   expect save_job("saved", chase_of("196", 40)) fails error.Error { .. }
   expect load("saved") == chase_of("879", 5)
 }
@@ -59,19 +60,40 @@ test "a survey neither replaces another job, nor is replaced by one" {
   survey = survey_of(196, 200, 9, each(0, 99))
   other = each(chase_of("196", 5), survey_of(195, 200, 9, 5), survey_of(196, 200, 10, 5))
   (saved, job) = each((survey, other), (other, survey))
-  create("saved", saved)
+  _ = create("saved", saved)
   expect save_job("saved", job) fails error.Error { .. }
   expect load("saved") == saved
 }
 
 test "a save tells of another goal in the file, even if it can't write" {
-  create("saved", chase_of("196", 40))
+  _ = create("saved", chase_of("196", 40))
   theirs = Goal.limits(Limits { steps: 40 })
   expect save_job("saved", chase_of("196", 40)) is none
-  expect save_job("saved", chase_of("196", 39)) == OtherGoal { goal: theirs, is_kept: true }
+  expect save_job("saved", chase_of("196", 39)) == theirs and load("saved").goal() == theirs
 
   Fs.free_bytes = 0
-  var other_goal: OtherGoal? = none
-  expect save("saved", chase_of("196", 41), edit other_goal) fails io.Error { reason: :full, .. }
-  expect other_goal == OtherGoal { goal: theirs, is_kept: false }
+  var file = CheckpointFile { path: "saved" }
+  expect file.save(chase_of("196", 41)) fails io.Error { reason: :full, .. }
+  expect file.untold_goal() == theirs
+}
+
+test "the latest other goal stays untold through later saves, until one has been told" {
+  var file = create("saved", chase_of("196", 40))
+  for steps in [5, 6] {
+    io.save("saved", checkpoint.encode(chase_of("196", steps)))
+    for _ in 0..2 { file.save(chase_of("196", 40)) }
+    expect file.untold_goal() == Goal.limits(Limits { steps })
+  }
+
+  file.mark_told()
+  io.save("saved", checkpoint.encode(chase_of("196", 7)))
+  file.save(chase_of("196", 40))
+  expect file.untold_goal() is none
+}
+
+test "a resumed job's first save tells of the goal that was loaded only if the file keeps it" {
+  loaded = chase_of("196", 40)
+  _ = create("saved", loaded)
+  expect reopen("saved", chase_of("196", 39), loaded.goal()).untold_goal() == loaded.goal()
+  expect reopen("saved", chase_of("196", 41), loaded.goal()).untold_goal() is none
 }

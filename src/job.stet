@@ -28,17 +28,17 @@ pub fn Job.is_over(self) -> Bool {
 // Whether the two are states of one job. A chase can be given new limits, and a survey a new end.
 pub fn Job.is_same_as(self, other: Job) -> Bool {
   match self {
-    :chase(chase) => other is :chase(rival) and chase.start == rival.start
-    :survey(survey) => other is :survey(rival)
-      and survey.plan.first == rival.plan.first
-      and survey.plan.digits == rival.plan.digits
+    :chase(chase) => other is :chase(theirs) and chase.start == theirs.start
+    :survey(survey) => other is :survey(theirs)
+      and survey.plan.first == theirs.plan.first
+      and survey.plan.digits == theirs.plan.digits
   }
 }
 
 pub fn Job.is_ahead_of(self, other: Job) -> Bool {
   match self {
-    :chase(chase) => other is :chase(rival) and chase.steps > rival.steps
-    :survey(survey) => other is :survey(rival) and survey.position() > rival.position()
+    :chase(chase) => other is :chase(theirs) and chase.steps > theirs.steps
+    :survey(survey) => other is :survey(theirs) and survey.position() > theirs.position()
   }
 }
 

@@ -6,7 +6,7 @@ import sockets
 import system
 import unix
 import ./chase { Chase, Count, Limits, batch_steps, legs_join_up, must_stop }
-import ./checkpoint_file { OtherGoal }
+import ./checkpoint_file { CheckpointFile }
 import ./job { Job }
 import ./number { Number }
 import ./pencil { written }
@@ -19,8 +19,8 @@ import ./surveyor { Surveyor }
 claim never uses files except [
   files.read,
   checkpoint_file.create,
-  checkpoint_file.save,
-  checkpoint_file.rewrite,
+  checkpoint_file.reopen,
+  CheckpointFile.save,
 ]
 
 const marathon_digits = 1_000_000
@@ -31,9 +31,6 @@ const max_digits_on_terminal = 1000
 
 // A long number is printed this many digits at a time, so that it's never all in memory as text.
 const max_piece_size = 32 * 1024
-
-// Another run may be suspended in the middle of a save, and signals are held while this one waits.
-const max_save_wait = 5s
 
 // Adds a number to its own reversal until it makes a palindrome or meets a limit. A new chase with
 // no limit stops at a million digits. The last number, or a survey's report, goes to standard
@@ -149,42 +146,35 @@ fn print_result(job: Job) {
 // One run of a job, from where it was started or resumed.
 type Session {
   job: Job,
-  checkpoint: Path?,
+  checkpoint: CheckpointFile?,
   save_every: Duration,
   display: progress.Display,
-  other_goal: OtherGoal?,    // the last that a save has found
-  has_warned: Bool = false,  // of one of those
 }
 
 // Returns what to tell the user if it fails.
 fn Session.try_to_save(edit self) -> Text? {
-  path = try @checkpoint
-  checkpoint_file.save(path, @job, edit @other_goal, max_save_wait) catch e {
-    return "marathon: {report.unsaved(@job)} wasn't saved: {e}"
-  }
-
+  edit file = @checkpoint else return none
+  file.save(@job) catch e { return "marathon: {report.unsaved(@job)} wasn't saved: {e}" }
   none
 }
 
-fn Session.warning_due(self) -> Text? {
-  if @has_warned { return none }
-  "marathon: warning: {report.rival_goal(try @other_goal?.goal, @job)}"
-}
-
-// A run gives this warning only once, so if nobody is reading, it stays due.
+// A run gives this warning only once, so if nobody is reading, it's left for the next try.
 fn Session.warn_of_other_goal(edit self) {
-  if @warning_due() is some(warning) { @has_warned = @display.warn(warning) }
+  edit file = @checkpoint else return
+  goal = file.untold_goal() else return
+  if @display.warn("marathon: warning: {report.other_goal(goal, @job)}") { file.mark_told() }
 }
 
 // Advances the job until it's over, or until a signal comes, which is returned.
 fn Session.keep_going(edit self, signals: sockets.SignalQueue) -> unix.SignalKind? {
   claim (old @job).leads_to(@job)
   claim (result is none) == @job.is_over()
+  claim @checkpoint?.path == (old @checkpoint)?.path
 
   @warn_of_other_goal()
   var last_saved = Clock.monotonic(), surveyor = Surveyor.new()
   loop {
-    invariant (old @job).leads_to(@job)
+    invariant (old @job).leads_to(@job) and @checkpoint?.path == (old @checkpoint)?.path
     invariant if old @job is :survey(first) and first.is_right() {
       @job is :survey(survey) and surveyor.is_on_course(survey)
     }
@@ -213,14 +203,9 @@ fn Session.keep_going(edit self, signals: sockets.SignalQueue) -> unix.SignalKin
   }
 }
 
-// Returns the exit code. `other_goal` is one that the run's first save found.
-fn run_job(
-  take job: Job,
-  checkpoint: Path?,
-  options: SessionOptions,
-  other_goal: OtherGoal? = none,
-) -> u8 {
-  claim before checkpoint_file.save(_, saved, _, _) { job.leads_to(saved) }
+// Returns the exit code.
+fn run_job(take job: Job, take checkpoint: CheckpointFile?, options: SessionOptions) -> u8 {
+  claim before CheckpointFile.save(_, saved) { job.leads_to(saved) }
   claim before report.conclusion(last) { job.leads_to(last) }
   claim before print_result(printed) {
     any report.conclusion(last) returned _ { last.is_over() and identical(last, printed) }
@@ -229,13 +214,13 @@ fn run_job(
   // Success means that the end was printed, and saved if there's a checkpoint.
   claim if succeeds and result == 0 {
     print_result returned _
-      and if checkpoint is some(path) {
-        any checkpoint_file.save(to, saved, _, _) returned _ { to == path and saved.is_over() }
+      and if checkpoint is some(file) {
+        any CheckpointFile.save(to, saved) returned _ { to.path == file.path and saved.is_over() }
       }
   }
 
   display = progress.Display.new(job, options.quiet)
-  var session = Session { job, checkpoint, save_every: options.save_every, display, other_goal }
+  var session = Session { job, checkpoint, save_every: options.save_every, display }
 
   // Signals are queued until the last save is done, so that a second Ctrl-C can't spoil it.
   (signal, save_failure) = sockets.receive_signals([:int, :term, :hup], signals => {
@@ -249,8 +234,8 @@ fn run_job(
   // This takes effect on return, or after a few seconds if nobody reads the last messages.
   if signal is some(kind) { Signals.exit_with_signal(kind) }
 
-  session.display.clear()
-  if session.warning_due() is some(warning) { io.print_error(warning) }
+  session.display.begin_closing()
+  session.warn_of_other_goal()
   if save_failure is some(failure) { io.print_error(failure) }
   io.print_error(report.conclusion(session.job))
   if signal is some(kind) { return kind.exit_code() }
@@ -260,22 +245,21 @@ fn run_job(
 }
 
 fn start(typed: Text?, options: Start) -> u8 {
-  claim before run_job(job, _, _, _) {
+  claim before run_job(job, _, _) {
     job is :chase(first)
       and first.steps == 0
       and first.limits == (options.run.limits() else Limits { digits: 1_000_000 })
       and any starting_number returned number { first.start == number and first.number == number }
   }
 
-  claim before run_job(first, file, _, _) {
+  claim before run_job(first, file, _) {
     (file is none) == (options.checkpoint is none)
-      and if file is some(path) { checkpoint_file.create(path, first) returned _ }
+      and if file is some(made) { checkpoint_file.create(made.path, first) returned _ }
   }
 
   limits = options.run.limits() else Limits { digits: marathon_digits }
   job = Job.chase(Chase.new(starting_number(typed, options.from), limits))
-  checkpoint = options.checkpoint?.path()
-  if checkpoint is some(path) { checkpoint_file.create(path, job) }
+  checkpoint = options.checkpoint.map(file => checkpoint_file.create(file.path(), job))
   run_job(job, checkpoint, options.run.session)
 }
 
@@ -284,7 +268,7 @@ fn range_end(typed: Str) -> Number {
 }
 
 fn start_survey(first: Str, last: Str, options: SurveyOptions) -> u8 {
-  claim before run_job(job, _, _, _) {
+  claim before run_job(job, _, _) {
     job is :survey(survey)
       and survey.is_right()
       and survey.finished() == 0
@@ -294,15 +278,15 @@ fn start_survey(first: Str, last: Str, options: SurveyOptions) -> u8 {
   }
 
   // Unless the user chose the limit, no number is called a candidate without taking a step.
-  claim before run_job(job, _, _, _) {
+  claim before run_job(job, _, _) {
     options.digits is not none
       or (job is :survey(survey)
         and not must_stop(survey.plan.limits(), 0, survey.plan.last.digits()))
   }
 
-  claim before run_job(job, file, _, _) {
+  claim before run_job(job, file, _) {
     (file is none) == (options.checkpoint is none)
-      and if file is some(path) { checkpoint_file.create(path, job) returned _ }
+      and if file is some(made) { checkpoint_file.create(made.path, job) returned _ }
   }
 
   digits = options.digits else survey_digits
@@ -315,8 +299,7 @@ fn start_survey(first: Str, last: Str, options: SurveyOptions) -> u8 {
   }
 
   job = Job.survey(Survey.new(plan))
-  checkpoint = options.checkpoint?.path()
-  if checkpoint is some(path) { checkpoint_file.create(path, job) }
+  checkpoint = options.checkpoint.map(file => checkpoint_file.create(file.path(), job))
   run_job(job, checkpoint, options.session)
 }
 
@@ -335,8 +318,8 @@ fn move_end(edit job: Job, last: Number) {
 }
 
 fn resume(checkpoint: Path, options: Resume) -> u8 {
-  claim before run_job(first, file, _, _) {
-    file == checkpoint and any checkpoint_file.load(from) returned saved {
+  claim before run_job(first, file, _) {
+    file?.path == checkpoint and any checkpoint_file.load(from) returned saved {
       from == checkpoint and match saved {
         :chase(chase) =>
           first == :chase(Chase { ..chase, limits: options.run.limits() else chase.limits })
@@ -350,17 +333,10 @@ fn resume(checkpoint: Path, options: Resume) -> u8 {
     }
   }
 
-  claim before run_job(first, _, _, _) {
-    any checkpoint_file.save(to, saved, _, _) returned _ {
+  claim before run_job(first, _, _) {
+    any checkpoint_file.reopen(to, saved, _) returned _ {
       to == checkpoint and identical(saved, first)
     }
-  }
-
-  // No work is begun until the file has really been written.
-  claim before run_job(first, _, _, _) {
-    first.is_over()
-      or checkpoint_file.save(path: checkpoint) returned true
-      or checkpoint_file.rewrite(checkpoint) returned _
   }
 
   new_end = options.new_end()
@@ -374,15 +350,8 @@ fn resume(checkpoint: Path, options: Resume) -> u8 {
   }
 
   if new_end is some(last) { move_end(edit job, last) }
-
-  // This records any new limits or end, and finds out before the work whether it can be saved.
-  var other_goal: OtherGoal? = none
-  is_written = checkpoint_file.save(checkpoint, job, edit other_goal)
-  if not is_written and not job.is_over() { checkpoint_file.rewrite(checkpoint) }
-
-  // To replace the goal that was loaded is just what the user asked for.
-  if other_goal == OtherGoal { goal: loaded_goal, is_kept: false } { other_goal = none }
-  run_job(job, checkpoint, options.run.session, other_goal)
+  file = checkpoint_file.reopen(checkpoint, job, loaded_goal)
+  run_job(job, file, options.run.session)
 }
 
 fn show(checkpoint: Path) -> u8 {
@@ -412,8 +381,8 @@ fn main() -> u8 {
   // A bad command line writes no file.
   claim if result == 2 {
     checkpoint_file.create never called
-      and checkpoint_file.save never called
-      and checkpoint_file.rewrite never called
+      and checkpoint_file.reopen never called
+      and CheckpointFile.save never called
   }
 
   command = cli.read<Command>("marathon") catch e { return cli.report(e) }

@@ -84,6 +84,7 @@ pub type Display {
   work_at_start: F64,
   last_shown: MonotonicTime,
   is_on_screen: Bool = false,
+  is_closing: Bool = false,
 }
 
 pub fn Display.new(job: Job, is_quiet: Bool) -> Display {
@@ -100,15 +101,16 @@ pub fn Display.new(job: Job, is_quiet: Bool) -> Display {
   Display { style, stream, began: now, work_at_start: work(job).0, last_shown: now }
 }
 
-// Text that can't be written, or that nobody is reading, is no reason to stop, so it's dropped.
-// Returns whether it was written.
+// Until the run is closing, text that can't be written, or that nobody is reading, is no reason to
+// stop, so it's dropped. Returns whether it was written.
 fn Display.write(self, text: Str) -> ignorable Bool {
-  if @stream is some(stream) {
+  if not @is_closing and @stream is some(stream) {
     outcome = tasks.limit_waits(max_write_wait, () => Net.write(stream, text))
+
+    // The stream may close if a write times out partway, and later warnings mustn't all be lost.
     if outcome is not :closed { return outcome is :sent }
   }
 
-  // The stream also closes if a write times out partway, and later warnings mustn't all be lost.
   Stderr.write(text) is :done
 }
 
@@ -132,8 +134,9 @@ pub fn Display.warn(edit self, message: Str) -> ignorable Bool {
   @write(text)
 }
 
-// Makes room for the closing messages, and waits for a reader as they do.
-pub fn Display.clear(edit self) {
-  if @is_on_screen { _ = Stderr.write("\r\x1b[K") }
+// Makes room for the closing messages. From now on, the display waits for a reader as they do.
+pub fn Display.begin_closing(edit self) {
+  @is_closing = true
+  if @is_on_screen { @write("\r\x1b[K") }
   @is_on_screen = false
 }

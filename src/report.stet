@@ -78,8 +78,8 @@ fn goal_text(goal: Goal) -> Text {
 }
 
 // Says that the checkpoint had a goal that isn't this job's.
-pub fn rival_goal(found: Goal, job: Job) -> Text {
-  "another run saved the checkpoint with {goal_text(found)}, but this run has "
+pub fn other_goal(goal: Goal, job: Job) -> Text {
+  "another run saved the checkpoint with {goal_text(goal)}, but this run has "
     + "{goal_text(job.goal())}. The file keeps what the run that's furthest on has."
 }
 
