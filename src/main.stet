@@ -7,6 +7,10 @@ import system
 import unix
 import ./chase { Chase, Count, Limits, batch_steps, legs_join_up, must_stop }
 import ./checkpoint_file { CheckpointFile }
+import ./command_line {
+  Command, Misuse, ResumeOptions, SessionOptions, StartOptions, SurveyOptions, range_end,
+  starting_number,
+}
 import ./job { Job }
 import ./number { Number }
 import ./pencil { written }
@@ -31,83 +35,6 @@ const max_digits_on_terminal = 1000
 
 // A long number is printed this many digits at a time, so that it's never all in memory as text.
 const max_piece_size = 32 * 1024
-
-// Adds a number to its own reversal until it makes a palindrome or meets a limit. A new chase with
-// no limit stops at a million digits. The last number, or a survey's report, goes to standard
-// output.
-type Command =
-  | start(number: Text?, Start)  // begin a new chase
-  | survey(first: Text, last: Text, SurveyOptions)  // chase each number in a range
-  | resume(checkpoint: cli.File, Resume)  // carry on from a checkpoint, with any new limits or LAST
-  | show(checkpoint: cli.File)  // print a checkpoint's number and step count, or its report
-
-data Start {
-  from: cli.File?,        // start from a file that holds one number; white space is skipped
-  checkpoint: cli.File?,  // save progress in this new file
-  run: Run,
-}
-
-data Resume {
-  last: Text?,  // move a survey's LAST up, or down as far as its last finished number
-  run: Run,
-}
-
-data Run {
-  steps: Count?,   // stop when the chase has taken N steps in all
-  digits: Count?,  // stop when the number has N digits
-  session: SessionOptions,
-}
-
-data SurveyOptions {
-  digits: Count?,         // stop each chase when its number has N digits (200 by default)
-  checkpoint: cli.File?,  // save progress in this new file
-  session: SessionOptions,
-}
-
-data SessionOptions {
-  save_every: Duration = 10s,  // the time between checkpoints
-  quiet: Bool,                 // don't show progress
-}
-
-Command is cli.Cli
-Start is cli.Cli { from as "--from FILE", checkpoint as "-c --checkpoint FILE" }
-Resume is cli.Cli { last as "--last NUMBER" }
-Run is cli.Cli { steps as "-s --steps N", digits as "-d --digits N" }
-
-SurveyOptions is cli.Cli {
-  digits as "-d --digits N", checkpoint as "-c --checkpoint FILE"
-}
-
-SessionOptions is cli.Cli { save_every as "--save-every TIME", quiet as "-q --quiet" }
-
-// A command line that parses but makes no sense.
-type Misuse { message: LogLine }
-
-// Returns none if the command line gives neither limit.
-fn Run.limits(self) -> Limits? {
-  claim (result is none) == (@steps is none and @digits is none)
-  claim if @steps is some(steps) { result?.steps == steps }
-  claim if @digits is some(digits) { result?.digits == digits }
-
-  if @steps is none and @digits is none { return none }
-  Limits { steps: @steps else Int.max_value(), digits: @digits else Int.max_value() }
-}
-
-// White space is skipped, since long numbers are usually kept in lines.
-fn read_number(path: Path) -> Number {
-  digits = io.read(path).filter(byte => not byte.is_space())
-  Number.parse(digits) else fail error.other("{path} doesn't hold a number in decimal digits")
-}
-
-fn starting_number(typed: Text?, from: cli.File?) -> Number {
-  match (typed, from) {
-    (some(digits), none) => {
-      Number.parse(digits) else fail Misuse { message: "NUMBER can only have the digits 0 to 9" }
-    }
-    (none, some(file)) => read_number(file.path())
-    else => fail Misuse { message: "start needs either a NUMBER or --from FILE" }
-  }
-}
 
 fn print_number(number: Number) {
   claim if succeeds and not Terminal.is_terminal(:output) returned true {
@@ -244,11 +171,11 @@ fn run_job(take job: Job, take checkpoint: CheckpointFile?, options: SessionOpti
   if save_failure is none { 0 } else { 1 }
 }
 
-fn start(typed: Text?, options: Start) -> u8 {
+fn start(typed: Text?, options: StartOptions) -> u8 {
   claim before run_job(job, _, _) {
     job is :chase(first)
       and first.steps == 0
-      and first.limits == (options.run.limits() else Limits { digits: 1_000_000 })
+      and first.limits == (options.chase.limits() else Limits { digits: 1_000_000 })
       and any starting_number returned number { first.start == number and first.number == number }
   }
 
@@ -257,14 +184,10 @@ fn start(typed: Text?, options: Start) -> u8 {
       and if file is some(made) { checkpoint_file.create(made.path, first) returned _ }
   }
 
-  limits = options.run.limits() else Limits { digits: marathon_digits }
+  limits = options.chase.limits() else Limits { digits: marathon_digits }
   job = Job.chase(Chase.new(starting_number(typed, options.from), limits))
   checkpoint = options.checkpoint.map(file => checkpoint_file.create(file.path(), job))
-  run_job(job, checkpoint, options.run.session)
-}
-
-fn range_end(typed: Str) -> Number {
-  Number.parse(typed) else fail Misuse { message: "FIRST and LAST can only have the digits 0 to 9" }
+  run_job(job, checkpoint, options.chase.session)
 }
 
 fn start_survey(first: Str, last: Str, options: SurveyOptions) -> u8 {
@@ -303,11 +226,6 @@ fn start_survey(first: Str, last: Str, options: SurveyOptions) -> u8 {
   run_job(job, checkpoint, options.session)
 }
 
-fn Resume.new_end(self) -> Number? {
-  typed = try @last
-  Number.parse(typed) else fail Misuse { message: "--last can only have the digits 0 to 9" }
-}
-
 fn move_end(edit job: Job, last: Number) {
   match edit job {
     :chase(_) => fail Misuse { message: "a chase can't be resumed with --last" }
@@ -317,12 +235,12 @@ fn move_end(edit job: Job, last: Number) {
   }
 }
 
-fn resume(checkpoint: Path, options: Resume) -> u8 {
+fn resume(checkpoint: Path, options: ResumeOptions) -> u8 {
   claim before run_job(first, file, _) {
     file?.path == checkpoint and any checkpoint_file.load(from) returned saved {
       from == checkpoint and match saved {
         :chase(chase) =>
-          first == :chase(Chase { ..chase, limits: options.run.limits() else chase.limits })
+          first == :chase(Chase { ..chase, limits: options.chase.limits() else chase.limits })
         :survey(survey) => match options.last {
           none => identical(first, saved)
           some(typed) => first is :survey(moved)
@@ -342,7 +260,7 @@ fn resume(checkpoint: Path, options: Resume) -> u8 {
   new_end = options.new_end()
   var job = checkpoint_file.load(checkpoint)
   loaded_goal = job.goal()
-  if options.run.limits() is some(limits) {
+  if options.chase.limits() is some(limits) {
     match edit job {
       :chase(chase) => chase.limits = limits
       :survey(_) => fail Misuse { message: "a survey can't be resumed with --steps or --digits" }
@@ -351,7 +269,7 @@ fn resume(checkpoint: Path, options: Resume) -> u8 {
 
   if new_end is some(last) { move_end(edit job, last) }
   file = checkpoint_file.reopen(checkpoint, job, loaded_goal)
-  run_job(job, file, options.run.session)
+  run_job(job, file, options.chase.session)
 }
 
 fn show(checkpoint: Path) -> u8 {
@@ -372,7 +290,7 @@ fn dispatch(command: Command) -> u8 {
   match command {
     :start(typed, options) => start(typed, options)
     :survey(first, last, options) => start_survey(first, last, options)
-    :resume(checkpoint, run) => resume(checkpoint.path(), run)
+    :resume(checkpoint, options) => resume(checkpoint.path(), options)
     :show(checkpoint) => show(checkpoint.path())
   }
 }
