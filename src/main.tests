@@ -1,6 +1,8 @@
 // These tests run the real main on a simulated machine.
 import file_details
+import unix
 import ./checkpoint
+import ./output { max_piece_size }
 import ./samples { random_digits, survey_of, chase_after }
 import ./schoolbook
 import server/scenarios {
