@@ -27,6 +27,17 @@ claim never uses files except [
 const marathon_digits = 1_000_000
 const survey_digits = 200
 
+// The job has a file just if one was asked for, and that file was made for it.
+spec fn has_new_file(job: Job, file: CheckpointFile?, asked_for: cli.File?) -> Bool {
+  (file is none) == (asked_for is none)
+    and if file is some(made) { checkpoint_file.create(made.path, job) returned _ }
+}
+
+fn run_new_job(take job: Job, checkpoint: cli.File?, options: SessionOptions) -> u8 {
+  file = checkpoint.map(named => checkpoint_file.create(named.path(), job))
+  run_job(job, file, options)
+}
+
 fn start(typed: Text?, options: StartOptions) -> u8 {
   claim before run_job(job, _, _) {
     job is :chase(first)
@@ -35,15 +46,11 @@ fn start(typed: Text?, options: StartOptions) -> u8 {
       and any starting_number returned number { first.start == number and first.number == number }
   }
 
-  claim before run_job(first, file, _) {
-    (file is none) == (options.checkpoint is none)
-      and if file is some(made) { checkpoint_file.create(made.path, first) returned _ }
-  }
+  claim before run_job(job, file, _) { has_new_file(job, file, options.checkpoint) }
 
   limits = options.chase.limits() else Limits { digits: marathon_digits }
-  job = Job.chase(Chase.new(starting_number(typed, options.from), limits))
-  checkpoint = options.checkpoint.map(file => checkpoint_file.create(file.path(), job))
-  run_job(job, checkpoint, options.chase.session)
+  chase = Chase.new(starting_number(typed, options.from), limits)
+  run_new_job(:chase(chase), options.checkpoint, options.chase.session)
 }
 
 fn start_survey(first: Str, last: Str, options: SurveyOptions) -> u8 {
@@ -63,10 +70,7 @@ fn start_survey(first: Str, last: Str, options: SurveyOptions) -> u8 {
         and not must_stop(survey.plan.limits(), 0, survey.plan.last.digits()))
   }
 
-  claim before run_job(job, file, _) {
-    (file is none) == (options.checkpoint is none)
-      and if file is some(made) { checkpoint_file.create(made.path, job) returned _ }
-  }
+  claim before run_job(job, file, _) { has_new_file(job, file, options.checkpoint) }
 
   digits = options.digits else survey_digits
   plan = Plan { first: range_end(first), last: range_end(last), digits }
@@ -77,9 +81,7 @@ fn start_survey(first: Str, last: Str, options: SurveyOptions) -> u8 {
     }
   }
 
-  job = Job.survey(Survey.new(plan))
-  checkpoint = options.checkpoint.map(file => checkpoint_file.create(file.path(), job))
-  run_job(job, checkpoint, options.session)
+  run_new_job(:survey(Survey.new(plan)), options.checkpoint, options.session)
 }
 
 fn move_end(edit job: Job, last: Number) {
