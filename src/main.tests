@@ -10,10 +10,35 @@ import server/scenarios {
   read_file_bytes, run_command, set_disk_fault, start_command, write_file,
 }
 
-fn with_tool(scene: fn()) { scenarios.run(main, autostart: false, scene) }
+pub fn with_tool(scene: fn()) { scenarios.run(main, autostart: false, scene) }
 
-fn refusal(message: Str) -> CommandResult {
+pub fn refusal(message: Str) -> CommandResult {
   CommandResult { exit_code: 1, stderr: "marathon: {message}\n" }
+}
+
+// In each of these, 196's chase takes several batches. Simulated time only passes during a save.
+pub const long_chase = "start 196 --digits 5000"
+pub const long_survey = "survey 190 200 --digits 8000"
+
+// Returns the steps that the file "saved" has of a chase, or of a survey's next number.
+pub fn saved_steps() -> Int {
+  file = read_file_bytes("saved") else return 0
+  job = checkpoint.decode(file) else panic("a checkpoint was seen half written")
+  match job {
+    :chase(chase) => chase.steps
+    :survey(survey) => survey.position().1
+  }
+}
+
+// Starts a run that saves after every batch, and returns once "saved" has some of its steps.
+pub fn start_long_run(command: Str) -> HostProcess {
+  process = start_command("{command} -c saved --save-every 0s")
+  while saved_steps() == 0 {
+    expect process.exit_code() is none
+    scenarios.wait(1ms)
+  }
+
+  process
 }
 
 test "a chase prints its last number, and says why it ended" with scenarios {
@@ -206,32 +231,10 @@ test "two runs at once act as if one ran after the other" with scenarios {
   })
 }
 
-// This takes several batches, and saves after each. Simulated time only passes while it saves.
-const long_chase = "start 196 --digits 5000"
-
-fn saved_steps() -> Int {
-  file = read_file_bytes("saved") else return 0
-  job = checkpoint.decode(file) else panic("a checkpoint was seen half written")
-  match job {
-    :chase(chase) => chase.steps
-    :survey(survey) => survey.position().1
-  }
-}
-
-fn start_long_chase(command: Str = long_chase) -> HostProcess {
-  process = start_command("{command} -c saved --save-every 0s")
-  while saved_steps() == 0 {
-    expect process.exit_code() is none
-    scenarios.wait(1ms)
-  }
-
-  process
-}
-
 test "a signal saves the chase, which then resumes to the same end" with scenarios {
   signal = each(unix.SignalKind.int, unix.SignalKind.term, unix.SignalKind.hup)
   with_tool(() => {
-    process = start_long_chase()
+    process = start_long_run(long_chase)
     process.signal(signal)
     expect process.wait_for_exit(1m) == Int(signal.exit_code())
     expect process.stdout() == ""
@@ -274,7 +277,7 @@ test "a signal ends a run whenever it comes, and the chase then resumes" with sc
 
 test "after a power cut, the chase resumes to the same end" with scenarios {
   with_tool(() => {
-    _ = start_long_chase()
+    _ = start_long_run(long_chase)
     power_loss()
     unbroken = run_command(long_chase)
     expect run_command("show saved").stdout.size < unbroken.stdout.size
@@ -284,7 +287,7 @@ test "after a power cut, the chase resumes to the same end" with scenarios {
 
 test "a disk that fills up costs neither the result nor the last checkpoint" with scenarios {
   with_tool(() => {
-    process = start_long_chase()
+    process = start_long_run(long_chase)
     set_disk_fault(:full)
     expect process.wait_for_exit(1m) == 1
     expect process.stderr().contains("wasn't saved")
@@ -298,7 +301,7 @@ test "a disk that fills up costs neither the result nor the last checkpoint" wit
 
 // Returns a run that's under way, and a second on its checkpoint that got Ctrl-Z after `time`.
 fn start_beside_suspended_run(time: Duration) -> (HostProcess, HostProcess) {
-  process = start_long_chase()
+  process = start_long_run(long_chase)
   process.signal(:stop)
   suspended = start_command("resume saved --save-every 0s")
   scenarios.wait(time)
@@ -501,13 +504,10 @@ test "a survey and another run at once act as if one ran after the other" with s
   })
 }
 
-// 196's chase takes several batches.
-const long_survey = "survey 190 200 --digits 8000"
-
 test "a survey that's stopped in a long chase keeps its steps, and resumes" with scenarios {
   signal: unix.SignalKind? = each(:int, :term, :hup, none)
   with_tool(() => {
-    process = start_long_chase(long_survey)
+    process = start_long_run(long_survey)
     if signal is some(kind) {
       process.signal(kind)
       expect process.wait_for_exit(1m) == Int(kind.exit_code()) and process.stdout() == ""
@@ -527,15 +527,15 @@ test "a survey that's stopped in a long chase keeps its steps, and resumes" with
 }
 
 test "a run whose checkpoint is taken by another job leaves it, and still prints" with scenarios {
-  (command, rival, holding) = each(
+  (command, other, holding) = each(
     (long_survey, "start 190", "a chase"),
     (long_survey, "survey 190 200", "a different survey"),
     (long_chase, "survey 196 196", "a survey"),
   )
   with_tool(() => {
-    _ = run_command("{rival} -c other")
+    _ = run_command("{other} -c other")
     file = read_file_bytes("other") else panic("nothing was saved")
-    process = start_long_chase(command)
+    process = start_long_run(command)
     write_file("saved", file)
     expect process.wait_for_exit(1m) == 1 and read_file_bytes("saved") == file
     expect process.stderr().contains("wasn't saved: \"saved\" now holds {holding}\n")
@@ -689,15 +689,15 @@ test "whatever fails, a survey whose end is being moved loses nothing" with scen
 test "runs with different ends share a checkpoint, which keeps the furthest" with scenarios {
   (last, moment) = (each(195, 198, 205), each(0, 20, 50))
   with_tool(() => {
-    process = start_long_chase(long_survey)
+    process = start_long_run(long_survey)
     process.signal(:stop)
-    rival = start_command("resume saved --last {last} --save-every 0s")
+    other = start_command("resume saved --last {last} --save-every 0s")
     scenarios.wait(10ms + 1ms * moment)
     process.signal(:cont)
 
-    expect process.wait_for_exit(1m) == 0 and rival.wait_for_exit(1m) == 0
+    expect process.wait_for_exit(1m) == 0 and other.wait_for_exit(1m) == 0
     expect process.stdout() == run_command("survey 190 200").stdout
-    expect rival.stdout() == run_command("survey 190 {last}").stdout
+    expect other.stdout() == run_command("survey 190 {last}").stdout
     expect run_command("show saved") == run_command("survey 190 {max(last, 200)} -d 8000")
   })
 }
@@ -869,7 +869,7 @@ test "a deep survey can cross a power of ten, and its end can't then move back" 
 
 test "a run that undoes a new end says so" with scenarios {
   with_tool(() => {
-    process = start_long_chase(long_survey)
+    process = start_long_run(long_survey)
 
     // This is what an interrupted `resume saved --last 90000` leaves.
     write_file("saved", checkpoint.encode(survey_of(190, 90_000, 8000, 9)))
@@ -892,15 +892,15 @@ test "whenever two runs overlap, a new end or limit is either kept or warned of"
   )
   (new_goal, moment) = (option.replace("--last", "LAST"), each(0, 20, 50))
   with_tool(() => {
-    process = start_long_chase("{command} --quiet")
+    process = start_long_run("{command} --quiet")
     process.signal(:stop)
-    rival = start_command("resume saved {option} --save-every 0s --quiet")
+    other = start_command("resume saved {option} --save-every 0s --quiet")
     scenarios.wait(10ms + 1ms * moment)
     process.signal(:cont)
-    expect process.wait_for_exit(1m) == 0 and rival.wait_for_exit(1m) == 0
+    expect process.wait_for_exit(1m) == 0 and other.wait_for_exit(1m) == 0
 
-    told = warnings(process) + warnings(rival)
-    expect warnings(process).size <= 1 and warnings(rival).size <= 1
+    told = warnings(process) + warnings(other)
+    expect warnings(process).size <= 1 and warnings(other).size <= 1
     expect told.all(line => line.contains(old_goal) and line.contains(new_goal))
 
     // If the option was kept, giving it again makes no difference.
@@ -913,15 +913,15 @@ test "whenever two runs overlap, a new end or limit is either kept or warned of"
 
 test "a run warns once of another goal, even if it's quiet, and ends as it would have"
     with scenarios {
-  (command, rival, theirs, ours) = each(
+  (command, other, theirs, ours) = each(
     (long_survey, "survey 190 190 -d 8000", "LAST 190", "LAST 200"),
     (long_survey, "survey 190 300 -d 8000", "LAST 300", "LAST 200"),
     (long_chase, "start 196 -s 5", "--steps 5", "--digits 5000"),
     (long_chase, "start 196 -s 13000 -d 9000", "--steps 13000 --digits 9000", "--digits 5000"),
   )
   with_tool(() => {
-    _ = run_command("{rival} -c other")
-    process = start_long_chase("{command} --quiet")
+    _ = run_command("{other} -c other")
+    process = start_long_run("{command} --quiet")
     write_file("saved", read_file_bytes("other") else panic("nothing was saved"))
     expect process.wait_for_exit(1m) == 0
 
