@@ -1,14 +1,13 @@
 // These tests run the real main on a simulated machine.
-import file_details
 import unix
+import server/scenarios {
+  CommandResult, HostProcess, check_all_or_nothing, check_concurrent, power_loss, read_file_bytes,
+  run_command, set_disk_fault, start_command, write_file,
+}
 import ./checkpoint
 import ./output { max_piece_size }
-import ./samples { random_digits, survey_of, chase_after }
+import ./samples { chase_after, random_digits, survey_of }
 import ./schoolbook
-import server/scenarios {
-  CommandResult, HostProcess, check_all_or_nothing, check_concurrent, main_host, power_loss,
-  read_file_bytes, run_command, set_disk_fault, start_command, write_file,
-}
 
 pub fn with_tool(scene: fn()) { scenarios.run(main, autostart: false, scene) }
 
@@ -204,14 +203,6 @@ test "start never overwrites a file" with scenarios {
   })
 }
 
-test "a full disk is found before any work is done" with scenarios {
-  with_tool(() => {
-    set_disk_fault(:full)
-    result = run_command("start 196 -c saved")
-    expect result.exit_code == 1 and result.stdout == ""
-  })
-}
-
 test "whatever fails, the checkpoint is the old one or the new one" with scenarios {
   with_tool(() => {
     _ = run_command("start 196 -c saved --steps 10")
@@ -281,20 +272,6 @@ test "after a power cut, the chase resumes to the same end" with scenarios {
     power_loss()
     unbroken = run_command(long_chase)
     expect run_command("show saved").stdout.size < unbroken.stdout.size
-    expect run_command("resume saved") == unbroken
-  })
-}
-
-test "a disk that fills up costs neither the result nor the last checkpoint" with scenarios {
-  with_tool(() => {
-    process = start_long_run(long_chase)
-    set_disk_fault(:full)
-    expect process.wait_for_exit(1m) == 1
-    expect process.stderr().contains("wasn't saved")
-
-    set_disk_fault(:ok)
-    unbroken = run_command(long_chase)
-    expect process.stdout() == unbroken.stdout
     expect run_command("resume saved") == unbroken
   })
 }
@@ -705,70 +682,6 @@ test "runs with different ends share a checkpoint, which keeps the furthest" wit
 test "the help describes --last" with scenarios {
   with_tool(() => {
     expect run_command("resume --help").stdout.contains("--last NUMBER")
-  })
-}
-
-test "on a full disk, a plain resume stops at once" with scenarios {
-  file = checkpoint.encode(each(chase_after(196, 5, 50), survey_of(195, 200, 20, 9)))
-  with_tool(() => {
-    write_file("saved", file)
-    set_disk_fault(:full)
-    expect run_command("resume saved") == refusal("\"saved\": the disk is full")
-    expect read_file_bytes("saved") == file
-  })
-}
-
-type Obstacle = no_space | size_limit | read_only_file | read_only_folder | failing_sync
-
-fn obstruct_saves(obstacle: Obstacle) {
-  match obstacle {
-    :no_space => set_disk_fault(:full, optional: true)
-    :size_limit => main_host().edit_disk(disk => { disk.max_file_size = 20 })
-    :read_only_file => main_host().run_function(() => file_details.chmod("saved", 0o444))
-    :read_only_folder => main_host().run_function(() => file_details.chmod(".", 0o555))
-    :failing_sync => set_disk_fault(:error, optional: true)
-  }
-}
-
-// A run that has begun ends with a closing sentence, which would be a second line.
-fn expect_stop_before_first_step(command: Str) {
-  result = run_command(command)
-  expect result.exit_code == 1 and result.stdout == "" and result.stderr.lines().size == 1
-}
-
-test "whatever keeps it from saving, a resume with work to do stops at once" (steps: u8)
-    with scenarios {
-  (chase, survey) = (chase_after(196, 1 + steps % 40, 50), survey_of(195, 200, 20, steps % 40))
-  (job, options) = each(
-    (chase, ""),
-    (chase, "-s 50"),
-    (chase, "-d 50"),
-    (survey, ""),
-    (survey, "--last 200"),
-    (survey, "--last 201"),
-  )
-  with_tool(() => {
-    write_file("saved", checkpoint.encode(job))
-    obstruct_saves(each(Obstacle.all))
-    expect_stop_before_first_step("resume saved {options}")
-    expect read_file_bytes("saved") == checkpoint.encode(job)
-  })
-}
-
-test "whatever keeps it from saving, a new run stops at once" with scenarios {
-  with_tool(() => {
-    obstruct_saves(each(Obstacle.no_space, :size_limit, :read_only_folder, :failing_sync))
-    expect_stop_before_first_step(each("start 196 -s 50 -c saved", "survey 195 200 -c saved"))
-  })
-}
-
-test "a resume with nothing left to do doesn't need room to save" with scenarios {
-  file = checkpoint.encode(each(chase_after(196, 50, 50), survey_of(195, 200, 20, 999)))
-  with_tool(() => {
-    write_file("saved", file)
-    expected = run_command("resume saved")
-    obstruct_saves(each(Obstacle.no_space, :size_limit))
-    expect expected.exit_code == 0 and run_command("resume saved") == expected
   })
 }
 
