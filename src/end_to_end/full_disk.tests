@@ -23,18 +23,12 @@ fn expect_stop_before_first_step(command: Str) {
   expect result.exit_code == 1 and result.stdout == "" and result.stderr.lines().size == 1
 }
 
-test "a full disk is found before any work is done" with scenarios {
-  with_tool(() => {
-    set_disk_fault(:full)
-    result = run_command("start 196 -c saved")
-    expect result.exit_code == 1 and result.stdout == ""
-  })
-}
-
 test "whatever keeps it from saving, a new run stops at once" with scenarios {
   with_tool(() => {
     obstruct_saves(each(Obstacle.no_space, :size_limit, :read_only_folder, :failing_sync))
-    expect_stop_before_first_step(each("start 196 -s 50 -c saved", "survey 195 200 -c saved"))
+    expect_stop_before_first_step(
+      "{each("start 196", "start 196 -s 50", "survey 195 200")} -c saved"
+    )
   })
 }
 
