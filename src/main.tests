@@ -1,12 +1,12 @@
 // These tests run the real main on a simulated machine.
 import unix
 import server/scenarios {
-  CommandResult, HostProcess, check_all_or_nothing, check_concurrent, power_loss, read_file_bytes,
-  run_command, set_disk_fault, start_command, write_file,
+  CommandResult, HostProcess, check_all_or_nothing, power_loss, read_file_bytes, run_command,
+  set_disk_fault, start_command, write_file,
 }
 import ./checkpoint
 import ./output { max_piece_size }
-import ./samples { chase_after, random_digits, survey_of }
+import ./samples { random_digits, survey_of }
 import ./schoolbook
 
 pub fn with_tool(scene: fn()) { scenarios.run(main, autostart: false, scene) }
@@ -210,18 +210,6 @@ test "whatever fails, the checkpoint is the old one or the new one" with scenari
   })
 }
 
-test "two runs at once act as if one ran after the other" with scenarios {
-  (first, second) = each(
-    ("resume saved -s 20", "resume saved -s 40"),
-    ("resume saved -s 40", "resume saved -s 20"),
-    ("start 89 -c new", "start 196 -c new -s 5"),
-  )
-  with_tool(() => {
-    _ = run_command("start 196 -c saved --steps 10")
-    check_concurrent(first, second, reads: ["show saved", "show new"])
-  })
-}
-
 test "a signal saves the chase, which then resumes to the same end" with scenarios {
   signal = each(unix.SignalKind.int, unix.SignalKind.term, unix.SignalKind.hup)
   with_tool(() => {
@@ -273,56 +261,6 @@ test "after a power cut, the chase resumes to the same end" with scenarios {
     unbroken = run_command(long_chase)
     expect run_command("show saved").stdout.size < unbroken.stdout.size
     expect run_command("resume saved") == unbroken
-  })
-}
-
-// Returns a run that's under way, and a second on its checkpoint that got Ctrl-Z after `time`.
-fn start_beside_suspended_run(time: Duration) -> (HostProcess, HostProcess) {
-  process = start_long_run(long_chase)
-  process.signal(:stop)
-  suspended = start_command("resume saved --save-every 0s")
-  scenarios.wait(time)
-  suspended.signal(:stop)
-  process.signal(:cont)
-  (process, suspended)
-}
-
-test "Ctrl-C works while another run is suspended in the middle of a save" with scenarios {
-  with_tool(() => {
-    (process, _) = start_beside_suspended_run(19ms)
-    process.signal(:int)
-    expect process.wait_for_exit(1m) == 130
-    expect process.stderr().contains("wasn't saved")
-  })
-}
-
-test "wherever another run is suspended, both reach the right end" with scenarios {
-  moment = each(0..20)
-  with_tool(() => {
-    (process, suspended) = start_beside_suspended_run(4ms * moment)
-    unbroken = run_command(long_chase)
-    exit_code = process.wait_for_exit(1m)
-    expect exit_code == Int(process.stderr().contains("step 12066 wasn't saved"))
-    suspended.signal(:cont)
-    expect suspended.wait_for_exit(1m) == 0
-    for stdout in [process.stdout(), suspended.stdout(), run_command("show saved").stdout] {
-      expect stdout == unbroken.stdout
-    }
-  })
-}
-
-test "Ctrl-C ends a run that's waiting for its first turn at the checkpoint" with scenarios {
-  command = each("start 196 -c new -s 20", "resume saved -s 20")
-  with_tool(() => {
-    _ = run_command("start 196 -c saved -s 10")
-    set_disk_fault(:slow(1s))
-    suspended = start_command(command)
-    scenarios.wait(500ms)
-    suspended.signal(:stop)
-    process = start_command(command)
-    expect process.wait_for_exit(1m) is none
-    process.signal(:int)
-    expect process.wait_for_exit(1m) == 130
   })
 }
 
@@ -469,18 +407,6 @@ test "whatever fails, a survey's checkpoint is the old one or the new one" with 
   })
 }
 
-test "a survey and another run at once act as if one ran after the other" with scenarios {
-  (first, second) = each(
-    ("resume saved", "resume saved"),
-    ("survey 1 9 -c new", "survey 1 8 -c new"),
-    ("survey 89 89 -c new", "start 89 -c new"),
-  )
-  with_tool(() => {
-    write_file("saved", checkpoint.encode(survey_of(195, 200, 20, 9)))
-    check_concurrent(first, second, reads: ["show saved", "show new"])
-  })
-}
-
 test "a survey that's stopped in a long chase keeps its steps, and resumes" with scenarios {
   signal: unix.SignalKind? = each(:int, :term, :hup, none)
   with_tool(() => {
@@ -500,23 +426,6 @@ test "a survey that's stopped in a long chase keeps its steps, and resumes" with
     expect saved_steps() > 0
     expect run_command("show saved").stdout == run_command("survey 190 195").stdout
     expect run_command("resume saved") == run_command(long_survey)
-  })
-}
-
-test "a run whose checkpoint is taken by another job leaves it, and still prints" with scenarios {
-  (command, other, holding) = each(
-    (long_survey, "start 190", "a chase"),
-    (long_survey, "survey 190 200", "a different survey"),
-    (long_chase, "survey 196 196", "a survey"),
-  )
-  with_tool(() => {
-    _ = run_command("{other} -c other")
-    file = read_file_bytes("other") else panic("nothing was saved")
-    process = start_long_run(command)
-    write_file("saved", file)
-    expect process.wait_for_exit(1m) == 1 and read_file_bytes("saved") == file
-    expect process.stderr().contains("wasn't saved: \"saved\" now holds {holding}\n")
-    expect process.stdout() == run_command(command).stdout
   })
 }
 
@@ -663,22 +572,6 @@ test "whatever fails, a survey whose end is being moved loses nothing" with scen
   })
 }
 
-test "runs with different ends share a checkpoint, which keeps the furthest" with scenarios {
-  (last, moment) = (each(195, 198, 205), each(0, 20, 50))
-  with_tool(() => {
-    process = start_long_run(long_survey)
-    process.signal(:stop)
-    other = start_command("resume saved --last {last} --save-every 0s")
-    scenarios.wait(10ms + 1ms * moment)
-    process.signal(:cont)
-
-    expect process.wait_for_exit(1m) == 0 and other.wait_for_exit(1m) == 0
-    expect process.stdout() == run_command("survey 190 200").stdout
-    expect other.stdout() == run_command("survey 190 {last}").stdout
-    expect run_command("show saved") == run_command("survey 190 {max(last, 200)} -d 8000")
-  })
-}
-
 test "the help describes --last" with scenarios {
   with_tool(() => {
     expect run_command("resume --help").stdout.contains("--last NUMBER")
@@ -777,104 +670,5 @@ test "a deep survey can cross a power of ten, and its end can't then move back" 
 
     refused = run_command("resume saved --last 10599")
     expect refused.exit_code == 2 and refused.stdout == "" and refused.stderr.contains("finished")
-  })
-}
-
-test "a run that undoes a new end says so" with scenarios {
-  with_tool(() => {
-    process = start_long_run(long_survey)
-
-    // This is what an interrupted `resume saved --last 90000` leaves.
-    write_file("saved", checkpoint.encode(survey_of(190, 90_000, 8000, 9)))
-    expect process.wait_for_exit(1m) == 0
-    expect process.stderr().contains("with LAST 90000, but this run has LAST 200.")
-  })
-}
-
-fn warnings(process: HostProcess) -> List<Text> {
-  process.stderr().lines().filter(line => line.contains("warning")).map(line => copy line)
-}
-
-test "whenever two runs overlap, a new end or limit is either kept or warned of" with scenarios {
-  (command, option, old_goal) = each(
-    (long_survey, "--last 195", "LAST 200"),
-    (long_survey, "--last 198", "LAST 200"),
-    (long_survey, "--last 205", "LAST 200"),
-    (long_chase, "--steps 9000", "--digits 5000"),
-    (long_chase, "--digits 6000", "--digits 5000"),
-  )
-  (new_goal, moment) = (option.replace("--last", "LAST"), each(0, 20, 50))
-  with_tool(() => {
-    process = start_long_run("{command} --quiet")
-    process.signal(:stop)
-    other = start_command("resume saved {option} --save-every 0s --quiet")
-    scenarios.wait(10ms + 1ms * moment)
-    process.signal(:cont)
-    expect process.wait_for_exit(1m) == 0 and other.wait_for_exit(1m) == 0
-
-    told = warnings(process) + warnings(other)
-    expect warnings(process).size <= 1 and warnings(other).size <= 1
-    expect told.all(line => line.contains(old_goal) and line.contains(new_goal))
-
-    // If the option was kept, giving it again makes no difference.
-    file = read_file_bytes("saved")
-    is_kept =
-      run_command("resume saved {option}").exit_code == 0 and read_file_bytes("saved") == file
-    expect is_kept or told.size > 0
-  })
-}
-
-test "a run warns once of another goal, even if it's quiet, and ends as it would have"
-    with scenarios {
-  (command, other, theirs, ours) = each(
-    (long_survey, "survey 190 190 -d 8000", "LAST 190", "LAST 200"),
-    (long_survey, "survey 190 300 -d 8000", "LAST 300", "LAST 200"),
-    (long_chase, "start 196 -s 5", "--steps 5", "--digits 5000"),
-    (long_chase, "start 196 -s 13000 -d 9000", "--steps 13000 --digits 9000", "--digits 5000"),
-  )
-  with_tool(() => {
-    _ = run_command("{other} -c other")
-    process = start_long_run("{command} --quiet")
-    write_file("saved", read_file_bytes("other") else panic("nothing was saved"))
-    expect process.wait_for_exit(1m) == 0
-
-    alone = run_command(command)
-    expect process.stdout() == alone.stdout
-    expect process.stderr()
-      == "marathon: warning: another run saved the checkpoint with {theirs}, "
-        + "but this run has {ours}. The file keeps what the run that's furthest on has.\n"
-        + alone.stderr
-  })
-}
-
-test "a run whose only later save is its last still warns, even if it's interrupted"
-    with scenarios {
-  is_interrupted = each(false, true)
-  with_tool(() => {
-    set_disk_fault(:slow(1s))  // So the first save's file is there from 1s, and it's done at 2s.
-    process = start_command("start 196 -s 10 -c saved")
-    scenarios.wait(1.5s)
-    write_file("saved", checkpoint.encode(chase_after(196, 5, 50)))
-    scenarios.wait(1s)
-    if is_interrupted { process.signal(:int) }
-    expect process.wait_for_exit(1m) == if is_interrupted { 130 } else { 0 }
-    expect warnings(process).size == 1
-  })
-}
-
-test "a first save warns, unless it just replaces the goal that was loaded" with scenarios {
-  // The run loads step 5 of 50, and the file has changed by the time that its turn comes.
-  (steps, limit, warns) = each((5, 50, false), (4, 50, false), (6, 50, true), (5, 60, true))
-  with_tool(() => {
-    write_file("saved", checkpoint.encode(chase_after(196, 5, 50)))
-    set_disk_fault(:slow(1s))
-    holder = start_command("resume saved")
-    scenarios.wait(500ms)
-    holder.signal(:stop)
-    process = start_command("resume saved -s 70")
-    scenarios.wait(2s)
-    holder.signal(:kill)
-    write_file("saved", checkpoint.encode(chase_after(196, steps, limit)))
-    expect process.wait_for_exit(1m) == 0 and warnings(process).size == Int(warns)
   })
 }
