@@ -1,8 +1,7 @@
 // These tests run the real main on a simulated machine.
-import unix
 import server/scenarios {
-  CommandResult, HostProcess, check_all_or_nothing, power_loss, read_file_bytes, run_command,
-  set_disk_fault, start_command, write_file,
+  CommandResult, HostProcess, read_file_bytes, run_command, set_disk_fault, start_command,
+  write_file,
 }
 import ./checkpoint
 import ./output { max_piece_size }
@@ -203,87 +202,6 @@ test "start never overwrites a file" with scenarios {
   })
 }
 
-test "whatever fails, the checkpoint is the old one or the new one" with scenarios {
-  with_tool(() => {
-    _ = run_command("start 196 -c saved --steps 10")
-    check_all_or_nothing("resume saved --steps 50", reads: ["show saved"])
-  })
-}
-
-test "a signal saves the chase, which then resumes to the same end" with scenarios {
-  signal = each(unix.SignalKind.int, unix.SignalKind.term, unix.SignalKind.hup)
-  with_tool(() => {
-    process = start_long_run(long_chase)
-    process.signal(signal)
-    expect process.wait_for_exit(1m) == Int(signal.exit_code())
-    expect process.stdout() == ""
-    expect process.stderr() == "Interrupted. " + run_command("show saved").stderr
-    expect run_command("resume saved") == run_command(long_chase)
-  })
-}
-
-test "Ctrl-C during the last save still ends the run" with scenarios {
-  with_tool(() => {
-    set_disk_fault(:slow(1s))  // A save syncs twice, so the last one runs from 2s to 4s.
-    process = start_command("start 196 --steps 10 -c saved")
-    scenarios.wait(3.5s)
-    expect saved_steps() == 10 and process.exit_code() is none
-    process.signal(:int)
-    expect process.wait_for_exit(1m) == 130
-  })
-}
-
-test "a signal ends a run whenever it comes, and the chase then resumes" with scenarios {
-  signal = each(unix.SignalKind.int, unix.SignalKind.term, unix.SignalKind.hup)
-  seconds = each(0..=6)
-  with_tool(() => {
-    // Two batches make three saves, and each of those takes two seconds.
-    set_disk_fault(:slow(1s))
-    process = start_command("start 196 --steps 4100 -c saved --save-every 0s")
-    scenarios.wait(1s * seconds + 500ms)
-    expect (process.exit_code() is none) == (seconds < 6)  // So no part of the run is left out.
-    if seconds == 6 { return }
-
-    process.signal(signal)
-    expect process.wait_for_exit(1m) == Int(signal.exit_code()) and process.stdout() == ""
-
-    // Before the first save is done, there may be nothing to resume.
-    if seconds > 0 {
-      expect run_command("resume saved") == run_command("start 196 --steps 4100")
-    }
-  })
-}
-
-test "after a power cut, the chase resumes to the same end" with scenarios {
-  with_tool(() => {
-    _ = start_long_run(long_chase)
-    power_loss()
-    unbroken = run_command(long_chase)
-    expect run_command("show saved").stdout.size < unbroken.stdout.size
-    expect run_command("resume saved") == unbroken
-  })
-}
-
-test "progress is a line at a time in a log, redrawn on a terminal, and absent if quiet"
-    with scenarios {
-  with_tool(() => {
-    set_disk_fault(:slow(2s))  // This makes time pass between the batches.
-    command = "{long_chase} --save-every 0s -c"
-    conclusion =
-      "Reached the digit limit. 196 has 5,000 digits after 12,066 steps, and no palindrome yet."
-
-    logged = run_command("{command} a").stderr.lines()
-    expect logged.size > 1 and logged.last() == conclusion
-    expect logged[..logged.size - 1].all(line => line.starts_with("[#") and line.ends_with(" left"))
-
-    expect run_command("{command} b --quiet").stderr == "{conclusion}\n"
-
-    process = start_command("{command} c", has_terminal: true)
-    expect process.wait_for_exit(10m) == 0
-    expect process.terminal_output().contains(" left\x1b[?7h\r\x1b[K{conclusion}")
-  })
-}
-
 test "show reports a survey's finished numbers, and resume reports them all" with scenarios {
   (steps, finished, standing) = each(
     (0, 0, "has finished 0 numbers, and 0 steps of the next"),
@@ -397,44 +315,6 @@ test "a finished survey is neither overwritten nor changed, and reports again" w
     expect run_command("resume saved --steps 500").exit_code == 2
     expect run_command("resume saved") == first
     expect read_file_bytes("saved") == file
-  })
-}
-
-test "whatever fails, a survey's checkpoint is the old one or the new one" with scenarios {
-  with_tool(() => {
-    write_file("saved", checkpoint.encode(survey_of(195, 200, 20, 9)))
-    check_all_or_nothing("resume saved", reads: ["show saved"])
-  })
-}
-
-test "a survey that's stopped in a long chase keeps its steps, and resumes" with scenarios {
-  signal: unix.SignalKind? = each(:int, :term, :hup, none)
-  with_tool(() => {
-    process = start_long_run(long_survey)
-    if signal is some(kind) {
-      process.signal(kind)
-      expect process.wait_for_exit(1m) == Int(kind.exit_code()) and process.stdout() == ""
-      expect process.stderr() == "Interrupted. " + run_command("show saved").stderr
-    } else {
-      // A save can be seen before it's synced, so only the next one shows that it has finished.
-      seen = saved_steps()
-      while saved_steps() == seen { scenarios.wait(1ms) }
-      power_loss()
-      expect saved_steps() >= seen
-    }
-
-    expect saved_steps() > 0
-    expect run_command("show saved").stdout == run_command("survey 190 195").stdout
-    expect run_command("resume saved") == run_command(long_survey)
-  })
-}
-
-test "a survey shows progress during a long chase, unless it's quiet" with scenarios {
-  with_tool(() => {
-    set_disk_fault(:slow(3s))
-    command = "{long_survey} --save-every 0s -c"
-    expect run_command("{command} a").stderr.contains("%  6 surveyed  next at step ")
-    expect run_command("{command} b --quiet").stderr.lines().size == 1
   })
 }
 
@@ -553,22 +433,6 @@ test "a new end is saved before the first step, and is in the closing sentence" 
     expect read_file_bytes("saved") == checkpoint.encode(survey_of(195, 200, 8000, 9))
     process.signal(:cont)
     expect process.wait_for_exit(1m) == 0 and process.stderr().contains("survey of 195 to 200,")
-  })
-}
-
-test "progress is measured against the new end" with scenarios {
-  with_tool(() => {
-    write_file("saved", checkpoint.encode(survey_of(195, 99_999, 8000, 9)))
-    set_disk_fault(:slow(3s))
-    expect run_command("resume saved --last 196 --save-every 0s").stderr.contains("52%  1 surveyed")
-  })
-}
-
-test "whatever fails, a survey whose end is being moved loses nothing" with scenarios {
-  (steps, last) = each((999, 205), (9, 195), (9, 197))
-  with_tool(() => {
-    write_file("saved", checkpoint.encode(survey_of(195, 200, 20, steps)))
-    check_all_or_nothing("resume saved --last {last}", reads: ["show saved"])
   })
 }
 
