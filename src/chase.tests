@@ -1,8 +1,8 @@
-import ./samples { Mix, late_long_carry, late_palindrome, random_digits }
+import ./samples { Mix, late_long_carry, late_palindrome, number, random_digits }
 import ./schoolbook
 
 fn chase_to_end(start: Str, limits: Limits, step_budget: Int = 1000) -> Chase {
-  var chase = Chase.new(Number.parse(start) else panic("not a number"), limits)
+  var chase = Chase.new(number(start), limits)
   while chase.ending() is none { chase.advance(step_budget) }
   chase
 }
@@ -60,7 +60,7 @@ fn Chase.finish_plainly(edit self) {
 }
 
 fn expect_plain_ending(start: Str, limits: Limits, step_budget: Int = 1000, cores: Int = 4) {
-  var fast = Chase.new(Number.parse(start) else panic("not a number"), limits)
+  var fast = Chase.new(number(start), limits)
   var plain = copy fast
   while fast.ending() is none { fast.advance(step_budget, cores) }
   plain.finish_plainly()

@@ -1,8 +1,8 @@
 import codec
-import ./samples { survey_of }
+import ./samples { number, survey_of }
 
 fn chase_of(start: Str, steps: Count) -> Job {
-  var chase = Chase.new(Number.parse(start) else panic("not a number"), Limits { steps })
+  var chase = Chase.new(number(start), Limits { steps })
   chase.advance(Int.max_value())
   :chase(chase)
 }

@@ -1,12 +1,11 @@
 import system { FakeDisk }
 import ./chase { Chase, Limits }
-import ./number { Number }
-import ./samples { survey_of }
+import ./samples { number, survey_of }
 
 with Fs, Disk, FileInfo, FileControl = FakeDisk.new()
 
 fn chase_of(start: Str, steps: Int) -> Job {
-  var chase = Chase.new(Number.parse(start) else panic("not a number"), Limits { steps })
+  var chase = Chase.new(number(start), Limits { steps })
   chase.advance(Int.max_value())
   :chase(chase)
 }

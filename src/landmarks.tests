@@ -1,7 +1,6 @@
 import ./chase { Limits }
+import ./samples { number }
 import ./survey { Plan, Survey }
-
-fn number(value: Int) -> Number { Number.parse("{value}") else panic("not a number") }
 
 test "there's one landmark for each thread, and none for a member or a palindrome" {
   var survey = Survey.new(Plan { first: number(1), last: number(10_000), digits: 40 })

@@ -1,8 +1,5 @@
-import ./number { Number }
 import ./row { lanes }
-import ./samples { Mix, late_long_carry, late_palindrome, random_digits }
-
-fn number(text: Str) -> Number { Number.parse(text) else panic("not a number") }
+import ./samples { Mix, late_long_carry, late_palindrome, number, random_digits }
 
 // Returns whether the leap was taken. Either way, it must have left the right words.
 fn checked_leap(start: Str, steps: Int, cores: Int = 1) -> Bool {

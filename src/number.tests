@@ -1,7 +1,5 @@
-import ./samples { Mix, random_digits }
+import ./samples { Mix, number, random_digits }
 import ./schoolbook
-
-fn number(text: Str) -> Number { Number.parse(text) else panic("not a number") }
 
 expect number("196").words == [0x196]
 expect number("12345678901234567").words == [0x2345_6789_0123_4567, 0x1]
@@ -87,9 +85,9 @@ test "adding one carries through any count of nines" {
 }
 
 test "numbers compare and count as integers do" (a: u64, b: u64, gap: u32) {
-  var counted = number("{a}")
+  var counted = number(a)
   counted.add_one()
-  expect counted == number("{i128(a) + 1}")
-  expect number("{a}").is_above(number("{b}")) == (a > b)
-  expect number("{i128(a) + gap}").rough_distance_from(number("{a}")) == F64(gap)
+  expect counted == number(i128(a) + 1)
+  expect number(a).is_above(number(b)) == (a > b)
+  expect number(i128(a) + gap).rough_distance_from(number(a)) == F64(gap)
 }

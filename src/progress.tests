@@ -1,12 +1,10 @@
 import ./chase { Limits }
 import ./findings { Findings }
-import ./number { Number }
+import ./samples { number }
 import ./survey { Plan, Survey }
 
 fn chase_at(steps: Int, digits: Int, limits: Limits) -> Job {
-  start = Number.parse("196") else panic("not a number")
-  number = Number.parse("7".repeat(digits)) else panic("not a number")
-  :chase(Chase { start, limits, steps, number })
+  :chase(Chase { start: number(196), limits, steps, number: number("7".repeat(digits)) })
 }
 
 test "half of the digits is a quarter of the work" {
@@ -26,12 +24,7 @@ test "a limit that's out of reach can still be shown" {
 
 fn survey_at_196(first: Int, last: Str, steps: Int, digits: Int) -> Job {
   :chase(current) = chase_at(steps, digits, Limits { digits: 10_000 }) else panic("it's a chase")
-  plan = Plan {
-    first: Number.parse("{first}") else panic("not a number"),
-    last: Number.parse(last) else panic("not a number"),
-    digits: 10_000,
-  }
-
+  plan = Plan { first: number(first), last: number(last), digits: 10_000 }
   :survey(Survey { plan, findings: Findings { palindromes: 196 - first }, current })
 }
 

@@ -5,6 +5,9 @@ import ./job { Job }
 import ./number { Number }
 import ./survey { Plan, Survey }
 
+// Takes an integer, or a text of digits.
+pub fn number<T: Shown>(value: T) -> Number { Number.parse("{value}") else panic("not a number") }
+
 pub table Mix | digits: Str {
   uniform     | "0123456789"
   extreme     | "09"
@@ -25,8 +28,6 @@ pub fn late_palindrome() -> Text { "1186060307891929990{"0".repeat(9000)}1186060
 
 // This is ordinary until step 279, when a carry runs through nearly all of it. A search found it.
 pub fn late_long_carry() -> Text { "10004589".repeat(1625) }
-
-fn number(value: Int) -> Number { Number.parse("{value}") else panic("not a number") }
 
 // Returns a chase that has taken this many steps toward its limit.
 pub fn chase_after(start: Int, steps: Int, limit: Int) -> Job {

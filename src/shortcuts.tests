@@ -1,8 +1,7 @@
 import ./chase { Chase }
+import ./samples { number }
 
-fn new_chase(start: Int, digits: Int) -> Chase {
-  Chase.new(Number.parse("{start}") else panic("not a number"), Limits { digits })
-}
+fn new_chase(start: Int, digits: Int) -> Chase { Chase.new(number(start), Limits { digits }) }
 
 fn Shortcuts.learn_from(edit self, start: Int) {
   var runner = Runner.new(new_chase(start, @digits))

@@ -1,11 +1,9 @@
-import ./samples { survey_of }
+import ./samples { number, survey_of }
 import ./schoolbook
-
-fn number(text: Str) -> Number { Number.parse(text) else panic("not a number") }
 
 test "after every step, the report is the model's for the numbers that are finished" {
   (first, digits) = each((0, 0), (0, 1), (0, 9), (85, 3), (180, 12), (9990, 20))
-  var survey = Survey.new(Plan { first: number("{first}"), last: number("{first + 19}"), digits })
+  var survey = Survey.new(Plan { first: number(first), last: number(first + 19), digits })
   while survey.current is some(current) {
     finished = (current.start.decimal().to_int() else panic("it's small")) - first
     expect survey.findings.report() == schoolbook.survey_report(first, finished, digits)
@@ -33,11 +31,11 @@ test "however its end is moved, a survey loses nothing and reports what the mode
   stages: List<Stage>,
 ) {
   (first, digits) = each((2, 0), (95, 3), (193, 12), (9_999_999_999_999_995, 20))
-  var survey = Survey.new(Plan { first: number("{first}"), last: number("{first}"), digits })
+  var survey = Survey.new(Plan { first: number(first), last: number(first), digits })
   var count = 1
   for stage in stages {
     before = copy survey
-    last = number("{first + stage.last}")
+    last = number(first + stage.last)
     if stage.last < 0 or stage.last + 1 < before.findings.surveyed() {
       expect survey.move_end(last) fails :below_first | :leaves_out_finished(_)
       expect survey == before
@@ -58,8 +56,8 @@ test "however its end is moved, a survey loses nothing and reports what the mode
 test "a chase that's left out of the range keeps its steps for a later extension" {
   :survey(original) = survey_of(195, 300, 20, 9) else panic("it's a survey")
   var survey = copy original
-  survey.move_end(number("195"))
+  survey.move_end(number(195))
   expect survey.is_over() and survey.position() == (1, 5)
-  survey.move_end(number("300"))
+  survey.move_end(number(300))
   expect survey == original
 }

@@ -1,8 +1,6 @@
 import random
-import ./number { Number }
+import ./samples { number }
 import ./schoolbook
-
-fn number(value: i128) -> Number { Number.parse("{value}") else panic("not a number") }
 
 // The count of cores keeps changing, and the surveyor is sometimes replaced, as it is by a resume.
 fn expect_model_report(first: i128, count: Int, digits: Int, seed: u64) {
