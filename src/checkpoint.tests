@@ -1,21 +1,15 @@
 import codec
-import ./samples { number, survey_of }
-
-fn chase_of(start: Str, steps: Count) -> Job {
-  var chase = Chase.new(number(start), Limits { steps })
-  chase.advance(Int.max_value())
-  :chase(chase)
-}
+import ./samples { chase_of, survey_of }
 
 fn with_checksum(body: [u8]) -> List<u8> { concat([body, crc.crc32(0, body).le_bytes()]) }
 
 test "a chase reads back as it was saved" (start: u64, steps: u8) {
-  chase = chase_of("{start}", steps)
+  chase = chase_of(start, steps)
   expect decode(encode(chase)) == chase
 }
 
 test "a checkpoint that's cut short, padded, or missing a byte is refused" {
-  file = encode(each(chase_of("196", 100), survey_of(190, 300, 20, 100)))
+  file = encode(each(chase_of(196, 100), survey_of(190, 300, 20, 100)))
   for at in 0..file.size {
     expect decode(file[..at]) is none
     expect decode(concat([file[..at], file[at + 1..]])) is none
@@ -27,7 +21,7 @@ test "a checkpoint that's cut short, padded, or missing a byte is refused" {
 }
 
 test "a checkpoint with a burst of wrong bytes is refused" (position: u8, noise: List<u8>) {
-  good = encode(each(chase_of("196", 100), survey_of(190, 300, 20, 100)))
+  good = encode(each(chase_of(196, 100), survey_of(190, 300, 20, 100)))
   var bad = copy good
   for offset, flips in noise { bad[(Int(position) + offset) % bad.size] ^= flips }
   expect bad == good or decode(bad) is none
@@ -45,7 +39,7 @@ test "a right checksum doesn't excuse what isn't a number" {
 test "a right checksum doesn't excuse another kind of file" {
   body =
     bytes.encode(Saved { start: [0x196], limits: Limits { steps: 1 }, steps: 1, number: [0x887] })
-  expect decode(with_checksum(concat([heading, body]))) == chase_of("196", 1)
+  expect decode(with_checksum(concat([heading, body]))) == chase_of(196, 1)
   expect decode(with_checksum(concat([heading, body, "x"]))) is none
   expect decode(with_checksum(body)) is none
 }
@@ -67,7 +61,7 @@ test "a checkpoint from before there were surveys still opens" {
   hex = "84415ff461766b019d82019d92b618281fffffffffffffff7fe9019601eb0233"
     + "49735004536152301300000000000018282e3b4cb1"
   expect decode(concat(["reverse-and-add checkpoint\n", codec.from_hex(hex) else panic("not hex")]))
-    == chase_of("196", 40)
+    == chase_of(196, 40)
 }
 
 test "a survey from before its end could be moved still opens" {

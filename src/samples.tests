@@ -1,4 +1,4 @@
-// Numbers and surveys for the tests to work on.
+// Numbers, chases and surveys for the tests to work on.
 import random
 import ./chase { Chase, Limits }
 import ./job { Job }
@@ -29,21 +29,26 @@ pub fn late_palindrome() -> Text { "1186060307891929990{"0".repeat(9000)}1186060
 // This is ordinary until step 279, when a carry runs through nearly all of it. A search found it.
 pub fn late_long_carry() -> Text { "10004589".repeat(1625) }
 
-// Returns a chase that has taken this many steps toward its limit.
-pub fn chase_after(start: Int, steps: Int, limit: Int) -> Job {
-  var chase = Chase.new(number(start), Limits { steps: limit })
-  chase.advance(steps)
+// Returns a chase that has taken this many steps, or else is over. That count is also its step
+// limit, unless it's given a higher one.
+pub fn chase_of(start: i128, steps: Int, limit: Int? = none) -> Job {
+  var chase = Chase.new(number(start), Limits { steps })
+  chase.advance(Int.max_value())
+  chase.limits.steps = limit else steps
   :chase(chase)
 }
 
-// Returns a survey whose chases have taken this many steps between them, or else are all over.
-pub fn survey_of(first: Int, last: Int, digits: Int, steps: Int) -> Job {
-  var survey = Survey.new(Plan { first: number(first), last: number(last), digits })
+// Takes this many steps between the survey's chases, one at a time, unless they're all over sooner.
+pub fn take_steps(edit survey: Survey, steps: Int) {
   for _ in 0..steps {
-    var chase = copy survey.current else break
+    var chase = copy survey.current else return
     chase.advance(1)
     survey.catch_up(chase)
   }
+}
 
+pub fn survey_of(first: Int, last: Int, digits: Int, steps: Int) -> Job {
+  var survey = Survey.new(Plan { first: number(first), last: number(last), digits })
+  take_steps(edit survey, steps)
   :survey(survey)
 }

@@ -1,4 +1,4 @@
-import ./samples { number, survey_of }
+import ./samples { number, survey_of, take_steps }
 import ./schoolbook
 
 test "after every step, the report is the model's for the numbers that are finished" {
@@ -7,21 +7,10 @@ test "after every step, the report is the model's for the numbers that are finis
   while survey.current is some(current) {
     finished = (current.start.decimal().to_int() else panic("it's small")) - first
     expect survey.findings.report() == schoolbook.survey_report(first, finished, digits)
-
-    var chase = copy current
-    chase.advance(1)
-    survey.catch_up(chase)
+    take_steps(edit survey, 1)
   }
 
   expect survey.findings.report() == schoolbook.survey_report(first, 20, digits)
-}
-
-fn Survey.take_steps(edit self, steps: Int) {
-  for _ in 0..steps {
-    var chase = copy @current else return
-    chase.advance(1)
-    @catch_up(chase)
-  }
 }
 
 type Offset = Int where -2 <= it <= 12
@@ -46,10 +35,10 @@ test "however its end is moved, a survey loses nothing and reports what the mode
     }
 
     expect survey.is_over() == (survey.findings.surveyed() == count)
-    survey.take_steps(stage.steps % 32)
+    take_steps(edit survey, stage.steps % 32)
   }
 
-  survey.take_steps(9999)
+  take_steps(edit survey, 9999)
   expect survey.findings.report() == schoolbook.survey_report(first, count, digits)
 }
 

@@ -3,7 +3,7 @@ import file_details
 import server/scenarios { main_host, read_file_bytes, run_command, set_disk_fault, write_file }
 import ../checkpoint
 import ../main { long_chase, refusal, start_long_run, with_tool }
-import ../samples { chase_after, survey_of }
+import ../samples { chase_of, survey_of }
 
 type Obstacle = no_space | size_limit | read_only_file | read_only_folder | failing_sync
 
@@ -34,7 +34,7 @@ test "whatever keeps it from saving, a new run stops at once" with scenarios {
 
 test "whatever keeps it from saving, a resume with work to do stops at once" (steps: u8)
     with scenarios {
-  (chase, survey) = (chase_after(196, 1 + steps % 40, 50), survey_of(195, 200, 20, steps % 40))
+  (chase, survey) = (chase_of(196, 1 + steps % 40, 50), survey_of(195, 200, 20, steps % 40))
   (job, options) = each(
     (chase, ""),
     (chase, "-s 50"),
@@ -52,7 +52,7 @@ test "whatever keeps it from saving, a resume with work to do stops at once" (st
 }
 
 test "on a full disk, a plain resume stops at once" with scenarios {
-  file = checkpoint.encode(each(chase_after(196, 5, 50), survey_of(195, 200, 20, 9)))
+  file = checkpoint.encode(each(chase_of(196, 5, 50), survey_of(195, 200, 20, 9)))
   with_tool(() => {
     write_file("saved", file)
     set_disk_fault(:full)
@@ -62,7 +62,7 @@ test "on a full disk, a plain resume stops at once" with scenarios {
 }
 
 test "a resume with nothing left to do doesn't need room to save" with scenarios {
-  file = checkpoint.encode(each(chase_after(196, 50, 50), survey_of(195, 200, 20, 999)))
+  file = checkpoint.encode(each(chase_of(196, 50, 50), survey_of(195, 200, 20, 999)))
   with_tool(() => {
     write_file("saved", file)
     expected = run_command("resume saved")

@@ -4,7 +4,7 @@ import server/scenarios {
 }
 import ../checkpoint
 import ../main { long_chase, long_survey, start_long_run, with_tool }
-import ../samples { chase_after, survey_of }
+import ../samples { chase_of, survey_of }
 
 fn warnings(process: HostProcess) -> List<Text> {
   process.stderr().lines().filter(line => line.contains("warning")).map(line => copy line)
@@ -51,7 +51,7 @@ test "a run whose only later save is its last still warns, even if it's interrup
     set_disk_fault(:slow(1s))  // So the first save's file is there from 1s, and it's done at 2s.
     process = start_command("start 196 -s 10 -c saved")
     scenarios.wait(1.5s)
-    write_file("saved", checkpoint.encode(chase_after(196, 5, 50)))
+    write_file("saved", checkpoint.encode(chase_of(196, 5, 50)))
     scenarios.wait(1s)
     if is_interrupted { process.signal(:int) }
     expect process.wait_for_exit(1m) == if is_interrupted { 130 } else { 0 }
@@ -63,7 +63,7 @@ test "a first save warns, unless it just replaces the goal that was loaded" with
   // The run loads step 5 of 50, and the file has changed by the time that its turn comes.
   (steps, limit, warns) = each((5, 50, false), (4, 50, false), (6, 50, true), (5, 60, true))
   with_tool(() => {
-    write_file("saved", checkpoint.encode(chase_after(196, 5, 50)))
+    write_file("saved", checkpoint.encode(chase_of(196, 5, 50)))
     set_disk_fault(:slow(1s))
     holder = start_command("resume saved")
     scenarios.wait(500ms)
@@ -71,7 +71,7 @@ test "a first save warns, unless it just replaces the goal that was loaded" with
     process = start_command("resume saved -s 70")
     scenarios.wait(2s)
     holder.signal(:kill)
-    write_file("saved", checkpoint.encode(chase_after(196, steps, limit)))
+    write_file("saved", checkpoint.encode(chase_of(196, steps, limit)))
     expect process.wait_for_exit(1m) == 0 and warnings(process).size == Int(warns)
   })
 }
