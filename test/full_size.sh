@@ -2,13 +2,10 @@
 # Runs the built program, with its real vector code, at the sizes that SPEC.md speaks of. The
 # checksums come from other arithmetic: a digit-by-digit adder in C, and Python's decimal module.
 set -eu
+. "$(dirname "$0")/helpers.sh"
 
 # An optimized build takes under a second for each run, but a development build takes up to twelve.
 marathon() { timeout 60 "$PROGRAM" "$@"; }
-
-expect_checksum() {
-  [ "$(cksum < "$1")" = "$2" ] || { echo "$1 holds the wrong number"; exit 1; }
-}
 
 marathon start 196 --digits 100000 > grown 2> log
 grep -F '196 has 100,000 digits after 241,389 steps' log

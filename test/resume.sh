@@ -2,25 +2,12 @@
 # Stops the built program with real signals, and checks that it resumes to the same number and step
 # count as an unbroken run.
 set -eu
-
-# Runs the program until it has saved some new progress, and then sends it a signal. Its step limit
-# is out of reach, so the signal always finds it running.
-stop_with() {
-  signal=$1 expected_code=$2
-  before=$("$PROGRAM" show saved 2>&1)
-  "$PROGRAM" resume saved --steps 2000000 --save-every 1ms &
-  process=$!
-  while [ "$("$PROGRAM" show saved 2>&1)" = "$before" ] && kill -0 "$process"; do :; done
-  kill "-$signal" "$process"
-  code=0
-  wait "$process" || code=$?
-  [ "$code" = "$expected_code" ] || { echo "$signal gave exit code $code"; exit 1; }
-}
+. "$(dirname "$0")/helpers.sh"
 
 "$PROGRAM" start 196 --checkpoint saved --steps 0
-stop_with KILL 137
-stop_with TERM 143
-stop_with INT 130
+stop_with KILL 137 saved --steps 2000000
+stop_with TERM 143 saved --steps 2000000
+stop_with INT 130 saved --steps 2000000
 
 # With no room for its checkpoint, a plain resume stops before its first step.
 cp saved earlier

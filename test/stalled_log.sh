@@ -2,6 +2,7 @@
 # Nobody reads the built program's standard error, as with a frozen terminal or a pager that's left
 # open. The chase has to go on, keep saving, and end at a signal.
 set -eu
+. "$(dirname "$0")/helpers.sh"
 
 mkfifo log
 exec 3<> log
@@ -29,17 +30,10 @@ start_in() {
   trap 'kill "$process" 2> /dev/null || :' EXIT
 }
 
-expect_end_by_signal() {
-  kill -TERM "$process"
-  code=0
-  wait "$process" || code=$?
-  [ "$code" = 143 ] || { echo "TERM gave exit code $code"; exit 1; }
-}
-
 start_in progress
 sleep 7  # The first line is due after five seconds.
 expect_new_save progress
-expect_end_by_signal
+expect_end_by_signal "$process" TERM 143
 
 start_in warning --quiet
 expect_new_save warning
@@ -49,17 +43,17 @@ mv away warning
 expect_new_save warning
 
 mv warning away  # So does the last one.
-expect_end_by_signal
+expect_end_by_signal "$process" TERM 143
 
 # The warning about another run's limits comes only once, so it's kept until somebody reads.
-start_in rival --quiet
+start_in other_goal --quiet
 for _ in 1 2; do
-  expect_new_save rival
+  expect_new_save other_goal
   "$PROGRAM" start 196 --steps 7 --checkpoint other > /dev/null 2>&1
-  mv other rival/saved
+  mv other other_goal/saved
 done
-expect_new_save rival
+expect_new_save other_goal
 timeout 3 cat log > drained || :
-expect_end_by_signal
+expect_end_by_signal "$process" TERM 143
 timeout 1 cat log >> drained || :
 [ "$(grep -ac 'with --steps 7, but this run has --digits 9000000' drained)" = 1 ]

@@ -1,10 +1,7 @@
 #!/bin/sh
 # Surveys with the built program's real threads and signals. The checksum is from Python's integers.
 set -eu
-
-expect_checksum() {
-  [ "$(cksum < "$1")" = "$2" ] || { echo "$1 holds the wrong report"; exit 1; }
-}
+. "$(dirname "$0")/helpers.sh"
 
 timeout 120 "$PROGRAM" survey 1 10000000 --checkpoint whole > report
 expect_checksum report '3953831199 33438'
@@ -16,29 +13,15 @@ for last in 1000000 9000000 10000000; do
 done
 expect_checksum report '3953831199 33438'
 
-# Resumes a survey until it has saved some new progress, and then sends it a signal.
-stop_with() {
-  file=$1 signal=$2 expected_code=$3 cores=$4
-  before=$("$PROGRAM" show "$file" 2>&1)
-  STET_CORES=$cores "$PROGRAM" resume "$file" --save-every 1ms > printed &
-  process=$!
-  while [ "$("$PROGRAM" show "$file" 2>&1)" = "$before" ] && kill -0 "$process"; do :; done
-  kill "-$signal" "$process"
-  code=0
-  wait "$process" || code=$?
-  [ "$code" = "$expected_code" ] || { echo "$signal gave exit code $code"; exit 1; }
-  [ ! -s printed ]
-}
-
 # Starts a survey whose end is out of reach, so that each signal finds it running.
 stop_often() {
   "$PROGRAM" survey --checkpoint "$@" &
   while [ ! -e "$1" ] && kill -0 $!; do :; done
   kill $!
   wait $! || :
-  stop_with "$1" KILL 137 4
-  stop_with "$1" TERM 143 1
-  stop_with "$1" INT 130 3
+  (export STET_CORES=4; stop_with KILL 137 "$1")
+  (export STET_CORES=1; stop_with TERM 143 "$1")
+  (export STET_CORES=3; stop_with INT 130 "$1")
   "$PROGRAM" show "$1" > report
 }
 
