@@ -6,16 +6,16 @@ import ./job { Job }
 import ./number { Number }
 import ./survey { Survey }
 
-const heading = "reverse-and-add checkpoint\n"
+const chase_heading = "reverse-and-add checkpoint\n"
 const survey_heading = "reverse-and-add survey\n"
 const checksum_size = 4
 
 // Room for all but the words, so that a long file is built without being moved.
 const max_framing_size = 256
 
-data Saved { start: List<u64>, limits: Limits, steps: Count, number: List<u64> }
+data SavedChase { start: List<u64>, limits: Limits, steps: Count, number: List<u64> }
 
-Saved is Bytes { is_saved = true }
+SavedChase is Bytes { is_saved = true }
 
 pub fn encode(job: Job) -> List<u8> {
   var file = match job {
@@ -28,14 +28,14 @@ pub fn encode(job: Job) -> List<u8> {
 }
 
 fn encode_chase(chase: Chase) -> List<u8> {
-  saved = Saved {
+  saved = SavedChase {
     start: chase.start.words,
     limits: chase.limits,
     steps: chase.steps,
     number: chase.number.words,
   }
 
-  var file = copy heading.bytes
+  var file = copy chase_heading.bytes
   file.reserve(8 * (saved.start.size + saved.number.size) + max_framing_size)
   bytes.encode_to(saved, edit file)
   file
@@ -54,12 +54,12 @@ pub fn decode(file: [u8]) -> Job? {
   if not is_intact(file) { return none }
 
   contents = file[..file.size - checksum_size]
-  if contents.strip_prefix(heading) is some(body) { return :chase(try decode_chase(body)) }
+  if contents.strip_prefix(chase_heading) is some(body) { return :chase(try decode_chase(body)) }
   :survey(try bytes.try_decode<Survey>(try contents.strip_prefix(survey_heading)))
 }
 
 fn decode_chase(body: [u8]) -> Chase? {
-  saved = try bytes.try_decode<Saved>(body)
+  saved = try bytes.try_decode<SavedChase>(body)
   Chase {
     start: try Number.from_words(saved.start),
     limits: saved.limits,
@@ -99,7 +99,7 @@ proof fn a_survey_reads_back(survey: Survey) {
   claim decode(encode(:survey(survey))) == Job.survey(survey)
 
   // The two headings first differ here, so a survey is never read as a chase.
-  prove encode_survey(survey)[16] != heading.bytes[16]
+  prove encode_survey(survey)[16] != chase_heading.bytes[16]
 }
 
 // A chase that's saved on the way and then resumed ends just as one that's left alone.

@@ -30,17 +30,22 @@ test "a checkpoint with a burst of wrong bytes is refused" (position: u8, noise:
 test "a right checksum doesn't excuse what isn't a number" {
   words: List<u64> = each([], [0x19a], [0x196, 0], [0xf000_0000_0000_0000, 1])
   saved = each(
-    Saved { start: words, limits: Limits { steps: 1 }, steps: 1, number: [0x887] },
-    Saved { start: [0x196], limits: Limits { steps: 1 }, steps: 1, number: words },
+    SavedChase { start: words, limits: Limits { steps: 1 }, steps: 1, number: [0x887] },
+    SavedChase { start: [0x196], limits: Limits { steps: 1 }, steps: 1, number: words },
   )
-  expect decode(with_checksum(concat([heading, bytes.encode(saved)]))) is none
+  expect decode(with_checksum(concat([chase_heading, bytes.encode(saved)]))) is none
 }
 
 test "a right checksum doesn't excuse another kind of file" {
-  body =
-    bytes.encode(Saved { start: [0x196], limits: Limits { steps: 1 }, steps: 1, number: [0x887] })
-  expect decode(with_checksum(concat([heading, body]))) == chase_of(196, 1)
-  expect decode(with_checksum(concat([heading, body, "x"]))) is none
+  body = bytes.encode(SavedChase {
+    start: [0x196],
+    limits: Limits { steps: 1 },
+    steps: 1,
+    number: [0x887],
+  })
+
+  expect decode(with_checksum(concat([chase_heading, body]))) == chase_of(196, 1)
+  expect decode(with_checksum(concat([chase_heading, body, "x"]))) is none
   expect decode(with_checksum(body)) is none
 }
 

@@ -24,8 +24,8 @@ claim never uses files except [
   CheckpointFile.save,
 ]
 
-const marathon_digits = 1_000_000
-const survey_digits = 200
+const default_chase_digits = 1_000_000
+const default_survey_digits = 200
 
 // The job has a file just if one was asked for, and that file was made for it.
 spec fn has_new_file(job: Job, file: CheckpointFile?, asked_for: cli.File?) -> Bool {
@@ -48,7 +48,7 @@ fn start(typed: Text?, options: StartOptions) -> u8 {
 
   claim before run_job(job, file, _) { has_new_file(job, file, options.checkpoint) }
 
-  limits = options.chase.limits() else Limits { digits: marathon_digits }
+  limits = options.chase.limits() else Limits { digits: default_chase_digits }
   chase = Chase.new(starting_number(typed, options.from), limits)
   run_new_job(:chase(chase), options.checkpoint, options.chase.session)
 }
@@ -72,12 +72,12 @@ fn start_survey(first: Str, last: Str, options: SurveyOptions) -> u8 {
 
   claim before run_job(job, file, _) { has_new_file(job, file, options.checkpoint) }
 
-  digits = options.digits else survey_digits
+  digits = options.digits else default_survey_digits
   plan = Plan { first: range_end(first), last: range_end(last), digits }
   if plan.first.is_above(plan.last) { fail Misuse { message: "FIRST can't be above LAST" } }
-  if options.digits is none and plan.last.digit_count() >= survey_digits {
+  if options.digits is none and plan.last.digit_count() >= default_survey_digits {
     fail Misuse {
-      message: "LAST has {survey_digits} digits or more, so give a limit with --digits",
+      message: "LAST has {default_survey_digits} digits or more, so give a limit with --digits",
     }
   }
 
