@@ -10,9 +10,9 @@ import ./command_line {
   starting_number,
 }
 import ./job { Job }
+import ./messages
 import ./number { Number }
 import ./output { print_result }
-import ./report
 import ./session { run_job }
 import ./survey { Plan, Survey }
 
@@ -88,7 +88,7 @@ fn move_end(edit job: Job, last: Number) {
   match edit job {
     :chase(_) => fail Misuse { message: "a chase can't be resumed with --last" }
     :survey(survey) => survey.move_end(last) catch e {
-      fail Misuse { message: system.unquoted_line(report.bad_end(e, survey)) }
+      fail Misuse { message: system.unquoted_line(messages.bad_end(e, survey)) }
     }
   }
 }
@@ -139,7 +139,7 @@ fn show(checkpoint: Path) -> u8 {
   }
 
   job = checkpoint_file.load(checkpoint)
-  io.print_error(report.standing(job))
+  io.print_error(messages.standing(job))
   print_result(job)
   0
 }

@@ -1,9 +1,9 @@
 // What goes to standard output: a chase's number, or a survey's report.
 import io
 import ./job { Job }
+import ./messages
 import ./number { Number }
 import ./pencil { written }
-import ./report
 
 // A terminal isn't flooded with more digits than this. A file or a pipe gets them all.
 const max_digits_on_terminal = 1000
@@ -17,7 +17,7 @@ fn print_number(number: Number) {
   }
 
   if Terminal.is_terminal(:output) {
-    io.write_stdout(report.abbreviated(number, max_digits_on_terminal) + "\n")
+    io.write_stdout(messages.abbreviated(number, max_digits_on_terminal) + "\n")
     return
   }
 

@@ -7,9 +7,9 @@ import ./chase { batch_steps, legs_join_up }
 import ./checkpoint_file { CheckpointFile }
 import ./command_line { SessionOptions }
 import ./job { Job }
+import ./messages
 import ./output { print_result }
 import ./progress
-import ./report
 import ./surveyor { Surveyor }
 
 type Session {
@@ -22,7 +22,10 @@ type Session {
 // Returns what to tell the user if it fails.
 fn Session.try_to_save(edit self) -> Text? {
   edit file = @checkpoint else return none
-  file.save(@job) catch e { return "marathon: {report.unsaved(@job)} wasn't saved: {e}" }
+  file.save(@job) catch e {
+    return "marathon: {messages.unsaved(@job)} wasn't saved: {e}"
+  }
+
   none
 }
 
@@ -30,7 +33,7 @@ fn Session.try_to_save(edit self) -> Text? {
 fn Session.warn_of_other_goal(edit self) {
   edit file = @checkpoint else return
   goal = file.untold_goal() else return
-  if @display.warn("marathon: warning: {report.other_goal(goal, @job)}") { file.mark_told() }
+  if @display.warn("marathon: warning: {messages.other_goal(goal, @job)}") { file.mark_told() }
 }
 
 // Advances the job until it's over, or until a signal comes, which is returned.
@@ -74,9 +77,9 @@ fn Session.keep_going(edit self, signals: sockets.SignalQueue) -> unix.SignalKin
 // Works on a job whose first save is made, and prints its result. Returns the exit code.
 pub fn run_job(take job: Job, take checkpoint: CheckpointFile?, options: SessionOptions) -> u8 {
   claim before CheckpointFile.save(_, saved) { job.leads_to(saved) }
-  claim before report.conclusion(last) { job.leads_to(last) }
+  claim before messages.conclusion(last) { job.leads_to(last) }
   claim before print_result(printed) {
-    any report.conclusion(last) returned _ { last.is_over() and identical(last, printed) }
+    any messages.conclusion(last) returned _ { last.is_over() and identical(last, printed) }
   }
 
   // Success means that the end was printed, and saved if there's a checkpoint.
@@ -105,7 +108,7 @@ pub fn run_job(take job: Job, take checkpoint: CheckpointFile?, options: Session
   session.display.begin_closing()
   session.warn_of_other_goal()
   if save_failure is some(failure) { io.print_error(failure) }
-  io.print_error(report.conclusion(session.job))
+  io.print_error(messages.conclusion(session.job))
   if signal is some(kind) { return kind.exit_code() }
 
   print_result(session.job)

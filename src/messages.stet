@@ -1,11 +1,17 @@
-// The words that the program shows to its user.
+// The sentences that say where a job stands, or what went wrong. They go to standard error, unlike
+// a survey's report, which findings.stet writes.
 import ./chase { Chase }
 import ./job { Goal, Job }
 import ./number { Number }
 import ./survey { BadEnd, Survey }
 
+const max_digits_in_sentence = 30
+
+// A warning sets two LASTs side by side, and they may differ only in the middle.
+const max_digits_in_goal = 1000
+
 // Shortens a number that has more than `max_digits` digits to its two ends.
-pub fn abbreviated(number: Number, max_digits: Int) -> Text {
+pub fn abbreviated(number: Number, max_digits: Int = max_digits_in_sentence) -> Text {
   require max_digits >= 24
 
   digits = number.decimal()
@@ -26,7 +32,7 @@ pub fn standing(job: Job) -> Text {
 }
 
 fn chase_standing(chase: Chase) -> Text {
-  start = abbreviated(chase.start, 30)
+  start = abbreviated(chase.start)
   size = counted(chase.number.digit_count(), "digit")
   steps = counted(chase.steps, "step")
   if chase.has_palindrome() {
@@ -37,7 +43,7 @@ fn chase_standing(chase: Chase) -> Text {
 }
 
 fn survey_standing(survey: Survey) -> Text {
-  range = "{abbreviated(survey.plan.first, 30)} to {abbreviated(survey.plan.last, 30)}"
+  range = "{abbreviated(survey.plan.first)} to {abbreviated(survey.plan.last)}"
   subject = "The survey of {range}, with a limit of {counted(survey.plan.digits, "digit")},"
   numbers = counted(survey.findings.surveyed(), "number")
   chase = survey.current else return "{subject} is complete after {numbers}."
@@ -67,7 +73,7 @@ pub fn unsaved(job: Job) -> Text {
 // Gives a goal in the command line's words.
 fn goal_text(goal: Goal) -> Text {
   match goal {
-    :last(last) => "LAST {abbreviated(last, 1000)}"
+    :last(last) => "LAST {abbreviated(last, max_digits_in_goal)}"
     :limits(limits) => match (limits.steps < Int.max_value(), limits.digits < Int.max_value()) {
       (true, true) => "--steps {limits.steps} --digits {limits.digits}"
       (true, false) => "--steps {limits.steps}"
@@ -86,8 +92,8 @@ pub fn other_goal(goal: Goal, job: Job) -> Text {
 // Says why a survey's end wasn't moved.
 pub fn bad_end(reason: BadEnd, survey: Survey) -> Text {
   match reason {
-    :below_first => "--last can't be below FIRST, which is {abbreviated(survey.plan.first, 30)}"
+    :below_first => "--last can't be below FIRST, which is {abbreviated(survey.plan.first)}"
     :leaves_out_finished(next) =>
-      "--last can't leave out finished numbers, and all below {abbreviated(next, 30)} are finished"
+      "--last can't leave out finished numbers, and all below {abbreviated(next)} are finished"
   }
 }
