@@ -7,7 +7,7 @@ import ./forecast { Forecast, forecast_steps }
 import ./packing { are_words_of, digits_of, window }
 import ./pencil { Digit, after_steps, has_no_palindrome }
 import ./row { Row, zeros }
-import ./section { Report, Section, Truth, are_all_right, inner_margin, outer_margin }
+import ./section { Outcome, Section, Truth, are_all_right, inner_margin, outer_margin }
 import ./word { digits_per_word }
 
 // A shorter number has no room for margins, and is quick enough a step at a time.
@@ -65,7 +65,7 @@ pub fn leap(edit words: List<u64>, digits: Int, steps: Int, cores: Int) -> Bool 
     invariant if is_given {
       fold.holds(number, room)
         and has_no_palindrome(start, done)
-        and (done == 0 or fold.reports.size > 0)
+        and (done == 0 or fold.outcomes.size > 0)
     }
 
     round = min(steps - taken, forecast_steps)
@@ -86,7 +86,7 @@ type Fold {
   sections: List<Section>,
   rows: List<Row>,  // `stride` for each section. As one block, they leave no holes in the heap.
   stride: Size,
-  reports: List<Report>,  // from the last round, if there has been one
+  outcomes: List<Outcome>,  // from the last round, if there has been one
   forecast: Forecast,
 }
 
@@ -116,7 +116,7 @@ fn Fold.new(words: [u64], digits: Int, take bounds: List<Int>, number: Truth) ->
   })
 
   forecast = sections[0].forecast(rows)
-  Fold { digits, bounds, sections, rows, stride, reports: [], forecast }
+  Fold { digits, bounds, sections, rows, stride, outcomes: [], forecast }
 }
 
 // Returns false if the fold is of no further use, or would grow to more than `room` digits.
@@ -124,7 +124,7 @@ fn Fold.run_round(edit self, steps: Int, room: Int, number: Truth) -> Bool {
   spec is_given = (old self).holds(number, room)
   claim if is_given and result {
     @holds(after_steps(number, steps), room)
-      and @reports.size > 0
+      and @outcomes.size > 0
       and has_no_palindrome(number, steps)
   }
 
@@ -132,8 +132,8 @@ fn Fold.run_round(edit self, steps: Int, room: Int, number: Truth) -> Bool {
   grown = @digits + growth.count(grows => grows)
   if grown > room { return false }
 
-  var reports = List.filled(@sections.size, Report {})
-  (digits, stride, sections, earlier) = (@digits, @stride, @sections[..], @reports[..])
+  var outcomes = List.filled(@sections.size, Outcome {})
+  (digits, stride, sections, earlier) = (@digits, @stride, @sections[..], @outcomes[..])
   edit rows = @rows[..]
   parallel.each_index(sections.size, at => {
     invariant every k in at..sections.size {
@@ -142,7 +142,7 @@ fn Fold.run_round(edit self, steps: Int, room: Int, number: Truth) -> Bool {
 
     invariant if is_given {
       every k in 0..at {
-        has_run(sections[k], part_of(rows, stride, k), reports[k], growth, number)
+        has_run(sections[k], part_of(rows, stride, k), outcomes[k], growth, number)
       }
     }
 
@@ -153,26 +153,26 @@ fn Fold.run_round(edit self, steps: Int, room: Int, number: Truth) -> Bool {
       sections[at].take_margins(edit own, digits, earlier, at, number)
     }
 
-    reports[at] = sections[at].run(edit own, digits, growth, number)
+    outcomes[at] = sections[at].run(edit own, digits, growth, number)
     proof other_parts_stay(before, rows, stride, at)
   })
 
-  proof if is_given and agree(sections, reports, growth, number) {
-    the_round_is_right(sections, reports, growth, number, steps)
+  proof if is_given and agree(sections, outcomes, growth, number) {
+    the_round_is_right(sections, outcomes, growth, number, steps)
   }
 
   @digits = grown
-  @forecast = reports[0].forecast
-  @reports = reports
-  are_all_right(@reports)
+  @forecast = outcomes[0].forecast
+  @outcomes = outcomes
+  are_all_right(@outcomes)
 }
 
 // The low words come from each section in turn, and then the high words from each in reverse.
 fn Fold.unfold(edit self, edit words: List<u64>, room: ProofOnly<Int>, number: Truth) {
-  spec is_given = (old self).holds(number, room) and old @reports.size > 0
+  spec is_given = (old self).holds(number, room) and old @outcomes.size > 0
   claim if is_given { are_words_of(words, number) }
 
-  (digits, stride, sections, reports) = (@digits, @stride, @sections[..], @reports[..])
+  (digits, stride, sections, outcomes) = (@digits, @stride, @sections[..], @outcomes[..])
   edit rows = @rows[..]
   parallel.each_index(sections.size, at => {
     invariant every k in at..sections.size {
@@ -185,7 +185,7 @@ fn Fold.unfold(edit self, edit words: List<u64>, room: ProofOnly<Int>, number: T
 
     spec before = rows
     proof if is_given { neighbors_are_good(old self, number, room, at) }
-    sections[at].take_margins(edit rows.chunk(at, stride), digits, reports, at, number)
+    sections[at].take_margins(edit rows.chunk(at, stride), digits, outcomes, at, number)
     proof other_parts_stay(before, rows, stride, at)
   })
 

@@ -49,7 +49,7 @@ pub data Side<n> {
 
 // If it isn't sound, a check failed or a step may have made a palindrome, and the section is of no
 // use. Otherwise its own pairs are right, provided that every section's seams agree.
-pub data Report {
+pub data Outcome {
   is_sound: Bool = false,
   outer: Side<inner_margin> = Side {},
   inner: Side<outer_margin> = Side {},
@@ -133,22 +133,22 @@ pub inline fn Section.word(self, rows: [Row], digits: Int, index: Int, number: T
 // Only the outermost section has the pairs for this.
 pub fn Section.forecast(self, rows: [Row]) -> Forecast { forecast_growth(@pairs<lanes>(rows, 0)) }
 
-// Brings the margins up to date after a round. This section's report is the one at `at`.
+// Brings the margins up to date after a round. This section's outcome is the one at `at`.
 pub fn Section.take_margins(
   self,
   edit rows: [Row],
   digits: Int,
-  reports: [Report],
+  outcomes: [Outcome],
   at: Size,
   number: Truth,
 ) {
   spec is_given = @is_right(old rows, number)
     and digits == number.size
-    and @has_good_neighbors(reports, at, number)
+    and @has_good_neighbors(outcomes, at, number)
   claim if is_given { @is_up_to_date(rows, number) }
 
   if @start > 0 {
-    for index, pair in reports[at - 1].inner.pairs {
+    for index, pair in outcomes[at - 1].inner.pairs {
       invariant if is_given {
         @is_right(rows, number) and @has_pairs(@strip(rows), number, @first, @first + index)
       }
@@ -165,7 +165,7 @@ pub fn Section.take_margins(
     pair = if @is_innermost {
       folded(digits, @end + index, i => @word(rows, digits, i, number))
     } else {
-      reports[at + 1].outer.pairs[index]
+      outcomes[at + 1].outer.pairs[index]
     }
 
     prove if is_given { pair == pair_of(number, @end + index) } by {
@@ -177,7 +177,7 @@ pub fn Section.take_margins(
 }
 
 // Takes a step for each item of `growth`, from a length of `digits`.
-pub fn Section.run(self, edit rows: [Row], digits: Int, growth: [Bool], number: Truth) -> Report {
+pub fn Section.run(self, edit rows: [Row], digits: Int, growth: [Bool], number: Truth) -> Outcome {
   require growth.size <= forecast_steps
   spec is_given = @is_up_to_date(old rows, number)
     and digits == number.size
@@ -188,30 +188,30 @@ pub fn Section.run(self, edit rows: [Row], digits: Int, growth: [Bool], number: 
       and @has_right_sides(result, after_steps(number, growth.size))
   }
 
-  var report = Report {}, scratch = List.filled(@row_count / 2, zeros), length = digits
+  var outcome = Outcome {}, scratch = List.filled(@row_count / 2, zeros), length = digits
   spec var good = 0  // the steps before the first whose notes weren't good
   proof if is_given { @right_pairs_are_ready(@strip(rows), number) }
   for step, grows in growth {
-    invariant not report.is_sound and length == digits + gain(growth[..step])
-    invariant if is_given { @has_noted(report, growth, number, step, good) }
+    invariant not outcome.is_sound and length == digits + gain(growth[..step])
+    invariant if is_given { @has_noted(outcome, growth, number, step, good) }
     invariant if is_given and good == step {
       @is_ready(@strip(rows), after_steps(number, step))
         and length == after_steps(number, step).size
     }
 
     spec (before, current) = (@strip(rows), after_steps(number, step))
-    carried = strip.step(edit rows[..@row_count], grows, edit scratch) else return report
+    carried = strip.step(edit rows[..@row_count], grows, edit scratch) else return outcome
     length += Int(grows)
-    if @start == 0 and (carried != grows or @is_mirrored(rows)) { return report }
-    if @is_innermost and not @agrees_with_itself(rows, length) { return report }
-    report.outer.seam[step] = seam_of(@pair(rows, @start))
-    report.inner.seam[step] = seam_of(@pair(rows, @end))
+    if @start == 0 and (carried != grows or @is_mirrored(rows)) { return outcome }
+    if @is_innermost and not @agrees_with_itself(rows, length) { return outcome }
+    outcome.outer.seam[step] = seam_of(@pair(rows, @start))
+    outcome.inner.seam[step] = seam_of(@pair(rows, @end))
 
     proof if is_given and good == step {
       @notes_tell_the_truth(before, @strip(rows), current, grows, carried)
     }
 
-    spec is_good = @is_good(current, grows, report.outer.seam[step], report.inner.seam[step])
+    spec is_good = @is_good(current, grows, outcome.outer.seam[step], outcome.inner.seam[step])
     spec good += if good == step and is_good { 1 } else { 0 }
   }
 
@@ -219,27 +219,27 @@ pub fn Section.run(self, edit rows: [Row], digits: Int, growth: [Bool], number: 
     @ready_pairs_are_right(@strip(rows), after_steps(number, good))
   }
 
-  report.outer.pairs = @pairs<inner_margin>(rows, @start)
-  report.inner.pairs = @pairs<outer_margin>(rows, @end - outer_margin)
-  if @start == 0 { report.forecast = @forecast(rows) }
-  report.is_sound = true
-  report
+  outcome.outer.pairs = @pairs<inner_margin>(rows, @start)
+  outcome.inner.pairs = @pairs<outer_margin>(rows, @end - outer_margin)
+  if @start == 0 { outcome.forecast = @forecast(rows) }
+  outcome.is_sound = true
+  outcome
 }
 
-pub fn are_all_right(reports: [Report]) -> Bool {
+pub fn are_all_right(outcomes: [Outcome]) -> Bool {
   claim if result {
-    every at in 0..reports.size { reports[at].is_sound }
+    every at in 0..outcomes.size { outcomes[at].is_sound }
   }
 
   claim if result {
-    every at in 1..reports.size { reports[at - 1].inner.seam == reports[at].outer.seam }
+    every at in 1..outcomes.size { outcomes[at - 1].inner.seam == outcomes[at].outer.seam }
   }
 
-  for at in 1..reports.size {
-    if reports[at - 1].inner.seam != reports[at].outer.seam { return false }
+  for at in 1..outcomes.size {
+    if outcomes[at - 1].inner.seam != outcomes[at].outer.seam { return false }
   }
 
-  reports.all(report => report.is_sound)
+  outcomes.all(outcome => outcome.is_sound)
 }
 
 inline fn seam_of(pair: Pair) -> u16 {

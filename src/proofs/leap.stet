@@ -57,13 +57,13 @@ spec fn Fold.holds(self, number: [Digit], room: Int) -> Bool {
     and (every at in 0..@sections.size {
       @sections[at].start == @bounds[at] and @sections[at].end == @bounds[at + 1]
     })
-    and (@reports.size == 0 or @reports.size == @sections.size)
+    and (@outcomes.size == 0 or @outcomes.size == @sections.size)
     and every at in 0..@sections.size {
       (section, own) = (@sections[at], part_of(@rows, @stride, at))
-      if @reports.size == 0 {
+      if @outcomes.size == 0 {
         section.is_up_to_date(own, number)
       } else {
-        section.is_right(own, number) and section.has_right_sides(@reports[at], number)
+        section.is_right(own, number) and section.has_right_sides(@outcomes[at], number)
       }
     }
 }
@@ -71,8 +71,8 @@ spec fn Fold.holds(self, number: [Digit], room: Int) -> Bool {
 proof fn neighbors_are_good(fold: Fold, number: [Digit], room: Int, at: Int) {
   require fold.holds(number, room), 0 <= at < fold.sections.size
   claim fold.sections[at].has_room(fold.digits, room)
-  claim if fold.reports.size > 0 {
-    fold.sections[at].has_good_neighbors(fold.reports, at, number)
+  claim if fold.outcomes.size > 0 {
+    fold.sections[at].has_good_neighbors(fold.outcomes, at, number)
   }
 }
 
@@ -80,23 +80,23 @@ proof fn neighbors_are_good(fold: Fold, number: [Digit], room: Int, at: Int) {
 spec fn has_run(
   section: Section,
   rows: [Row],
-  report: Report,
+  outcome: Outcome,
   growth: [Bool],
   number: [Digit],
 ) -> Bool {
   last = after_steps(number, growth.size)
-  not report.is_sound
-    or (section.is_honest(report, growth, number)
-      and (not section.has_good_notes(report, growth, number, growth.size)
-        or (section.is_right(rows, last) and section.has_right_sides(report, last))))
+  not outcome.is_sound
+    or (section.is_honest(outcome, growth, number)
+      and (not section.has_good_notes(outcome, growth, number, growth.size)
+        or (section.is_right(rows, last) and section.has_right_sides(outcome, last))))
 }
 
-spec fn agree(sections: [Section], reports: [Report], growth: [Bool], number: [Digit]) -> Bool {
+spec fn agree(sections: [Section], outcomes: [Outcome], growth: [Bool], number: [Digit]) -> Bool {
   are_in_a_row(sections)
-    and reports.size == sections.size
+    and outcomes.size == sections.size
     and growth.size <= forecast_steps
-    and (every at in 1..reports.size { reports[at - 1].inner.seam == reports[at].outer.seam })
-    and every at in 0..sections.size { sections[at].is_honest(reports[at], growth, number) }
+    and (every at in 1..outcomes.size { outcomes[at - 1].inner.seam == outcomes[at].outer.seam })
+    and every at in 0..sections.size { sections[at].is_honest(outcomes[at], growth, number) }
 }
 
 // The notes on one step, where `notes[at]` is at the outer seam of `sections[at]`.
@@ -156,15 +156,15 @@ proof fn the_step_is_good(
 
 proof fn the_round_is_right(
   sections: [Section],
-  reports: [Report],
+  outcomes: [Outcome],
   growth: [Bool],
   number: [Digit],
   steps: Int,
 ) {
-  require agree(sections, reports, growth, number), 0 <= steps <= growth.size
+  require agree(sections, outcomes, growth, number), 0 <= steps <= growth.size
   decreases steps
   claim every at in 0..sections.size {
-    sections[at].has_good_notes(reports[at], growth, number, steps)
+    sections[at].has_good_notes(outcomes[at], growth, number, steps)
   }
 
   claim after_steps(number, steps).size == number.size + section.gain(growth[..steps])
@@ -172,15 +172,15 @@ proof fn the_round_is_right(
 
   if steps > 0 {
     step = steps - 1
-    the_round_is_right(sections, reports, growth, number, step)
+    the_round_is_right(sections, outcomes, growth, number, step)
     (current, grows) = (after_steps(number, step), growth[step])
-    notes = [reports[0].outer.seam[step]] + reports.map(report => report.inner.seam[step])
+    notes = [outcomes[0].outer.seam[step]] + outcomes.map(outcome => outcome.inner.seam[step])
     prove every at in 0..sections.size {
-      notes[at] == reports[at].outer.seam[step] and notes[at + 1] == reports[at].inner.seam[step]
+      notes[at] == outcomes[at].outer.seam[step] and notes[at + 1] == outcomes[at].inner.seam[step]
     }
 
     prove every at in 0..sections.size {
-      sections[at].has_good_notes(reports[at], growth, number, steps)
+      sections[at].has_good_notes(outcomes[at], growth, number, steps)
     } by {
       the_step_is_good(sections, notes, current, grows, at)
     }

@@ -44,23 +44,28 @@ pub spec fn Section.has_room(self, least_digits: Int, most_digits: Int) -> Bool 
     or (least_digits >= 16 * (@start + @end + inner_margin) + 1 and most_digits <= 32 * @end)
 }
 
-pub spec fn Section.has_right_sides(self, report: Report, number: [Digit]) -> Bool {
-  (every at in 0..inner_margin { report.outer.pairs[at] == pair_of(number, @start + at) })
+pub spec fn Section.has_right_sides(self, outcome: Outcome, number: [Digit]) -> Bool {
+  (every at in 0..inner_margin { outcome.outer.pairs[at] == pair_of(number, @start + at) })
     and every at in 0..outer_margin {
-      report.inner.pairs[at] == pair_of(number, @end - outer_margin + at)
+      outcome.inner.pairs[at] == pair_of(number, @end - outer_margin + at)
     }
 }
 
-pub spec fn Section.has_good_neighbors(self, reports: [Report], at: Int, number: [Digit]) -> Bool {
-  0 <= at < reports.size
+pub spec fn Section.has_good_neighbors(
+  self,
+  outcomes: [Outcome],
+  at: Int,
+  number: [Digit],
+) -> Bool {
+  0 <= at < outcomes.size
     and @has_room(number.size, number.size)
     and (@start == 0
       or (at > 0 and every k in 0..outer_margin {
-        reports[at - 1].inner.pairs[k] == pair_of(number, @start - outer_margin + k)
+        outcomes[at - 1].inner.pairs[k] == pair_of(number, @start - outer_margin + k)
       }))
     and (@is_innermost
-      or (at + 1 < reports.size and every k in 0..inner_margin {
-        reports[at + 1].outer.pairs[k] == pair_of(number, @end + k)
+      or (at + 1 < outcomes.size and every k in 0..inner_margin {
+        outcomes[at + 1].outer.pairs[k] == pair_of(number, @end + k)
       }))
 }
 
@@ -106,7 +111,7 @@ pub spec fn Section.vouches(self, number: [Digit], grows: Bool, outer: u16, inne
 
 pub spec fn Section.has_good_notes(
   self,
-  report: Report,
+  outcome: Outcome,
   growth: [Bool],
   number: [Digit],
   steps: Int,
@@ -115,20 +120,20 @@ pub spec fn Section.has_good_notes(
     @is_good(
       after_steps(number, step),
       growth[step],
-      report.outer.seam[step],
-      report.inner.seam[step],
+      outcome.outer.seam[step],
+      outcome.inner.seam[step],
     )
   }
 }
 
-pub spec fn Section.is_honest(self, report: Report, growth: [Bool], number: [Digit]) -> Bool {
+pub spec fn Section.is_honest(self, outcome: Outcome, growth: [Bool], number: [Digit]) -> Bool {
   growth.size <= forecast_steps and every step in 0..growth.size {
-    if @has_good_notes(report, growth, number, step) {
+    if @has_good_notes(outcome, growth, number, step) {
       @vouches(
         after_steps(number, step),
         growth[step],
-        report.outer.seam[step],
-        report.inner.seam[step],
+        outcome.outer.seam[step],
+        outcome.inner.seam[step],
       )
     }
   }
@@ -138,15 +143,15 @@ pub spec fn Section.is_honest(self, report: Report, growth: [Bool], number: [Dig
 // the one after them.
 spec fn Section.has_noted(
   self,
-  report: Report,
+  outcome: Outcome,
   growth: [Bool],
   number: [Digit],
   steps: Int,
   good: Int,
 ) -> Bool {
-  (outer, inner) = (report.outer.seam, report.inner.seam)
+  (outer, inner) = (outcome.outer.seam, outcome.inner.seam)
   0 <= good <= steps <= growth.size
-    and @has_good_notes(report, growth, number, good)
+    and @has_good_notes(outcome, growth, number, good)
     and (good == steps
       or not @is_good(after_steps(number, good), growth[good], outer[good], inner[good]))
     and every step in 0..min(good + 1, steps) {
