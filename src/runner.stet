@@ -67,9 +67,9 @@ pub fn Runner.advance(edit self, step_budget: Int, cores: Int = 1) {
 
 // Takes steps until the number has `length` digits, unless the chase ends first.
 pub fn Runner.go_to_junction(edit self, length: Count) {
-  require @stage is :setting_out
-  claim (old @chase).leads_to(@chase) and @stage is :setting_out
-  claim if length > (old @chase).number.digit_count() { @chase.steps > 0 or @chase.is_over() }
+  require @stage is :setting_out, length > @chase.number.digit_count()
+  claim (old @chase).leads_to(@chase) and (@chase.steps > 0 or @chase.is_over())
+  claim @stage is :setting_out
   claim if (old self).is_right() { @is_right() }
 
   limit = @chase.limits.digits
